@@ -1,0 +1,71 @@
+// The rules of the chain, for any set of lines between seahorses. Seahorses are numbered from 0.
+
+// Who can reach whom. A line works in both directions.
+pub data Reach { count: Size, lines: List<(Int, Int)> }
+
+pub fn Reach.joins(self, a: Int, b: Int) -> Bool { @lines.has((a, b)) or @lines.has((b, a)) }
+
+pub spec fn is_unused(reach: Reach, order: [Int], seahorse: Int) -> Bool {
+  0 <= seahorse < reach.count and not order.has(seahorse)
+}
+
+// The first seahorse may be any of them.
+pub spec fn is_legal(reach: Reach, order: [Int], seahorse: Int) -> Bool {
+  is_unused(reach, order, seahorse)
+    and (order.size == 0 or reach.joins(order[order.size - 1], seahorse))
+}
+
+pub type Chain { pub readonly reach: Reach, pub readonly order: List<Int> = [] }
+  claim every seahorse in @order { 0 <= seahorse < @reach.count }
+  // No seahorse joins twice.
+  claim every later in 0..@order.size {
+    every earlier in 0..later { @order[earlier] != @order[later] }
+  }
+  // Each link is within reach.
+  claim every at in 1..@order.size { @reach.joins(@order[at - 1], @order[at]) }
+
+pub fn Chain.new(reach: Reach) -> Chain { Chain { reach } }
+
+pub fn Chain.is_unused(self, seahorse: Int) -> Bool {
+  0 <= seahorse < @reach.count and not @order.has(seahorse)
+}
+
+pub fn Chain.can_add(self, seahorse: Int) -> Bool {
+  claim result == is_legal(@reach, @order, seahorse)
+
+  if not @is_unused(seahorse) { return false }
+  end = @order.last() else return true
+  @reach.joins(end, seahorse)
+}
+
+// The seahorses that could join next.
+pub fn Chain.choices(self) -> List<Int> {
+  claim every seahorse in result { is_legal(@reach, @order, seahorse) }
+  claim every seahorse in 0..@reach.count {
+    if is_legal(@reach, @order, seahorse) { result.has(seahorse) }
+  }
+
+  var choices = List<Int>()
+  for seahorse in 0..@reach.count {
+    if @can_add(seahorse) { choices.push(seahorse) }
+  }
+
+  choices
+}
+
+pub fn Chain.add(edit self, seahorse: Int) {
+  require @can_add(seahorse)
+  claim @order == old @order + [seahorse] and @reach == old @reach
+
+  @order.push(seahorse)
+}
+
+// A copy of the chain that's one link longer.
+pub fn Chain.extended(self, seahorse: Int) -> Chain {
+  require @can_add(seahorse)
+  claim result.order == @order + [seahorse] and result.reach == @reach
+
+  var longer = self
+  longer.add(seahorse)
+  longer
+}

@@ -1,0 +1,18 @@
+// A triangle 0 1 2, with 3 hanging from 2.
+fn kite() -> Chain {
+  Chain(Reach { count: 4, lines: [(0, 1), (1, 2), (2, 0), (2, 3)] })
+}
+
+test "any seahorse can open the chain, but a stranger can't" {
+  expect kite().choices() == [0, 1, 2, 3]
+  expect not kite().can_add(each(-1, 4))
+}
+
+test "the chain grows at its newest end, along a line in either direction" {
+  expect kite().extended(0).choices() == [1, 2]
+  expect kite().extended(2).extended(1).choices() == [0]
+}
+
+test "a loop doesn't let a seahorse join again" {
+  expect kite().extended(2).extended(1).extended(0).choices().is_empty()
+}
