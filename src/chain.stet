@@ -26,14 +26,14 @@ pub type Chain { pub readonly reach: Reach, pub readonly order: List<Int> = [] }
 
 pub fn Chain.new(reach: Reach) -> Chain { Chain { reach } }
 
-pub fn Chain.is_unused(self, seahorse: Int) -> Bool {
+pub fn Chain.is_free(self, seahorse: Int) -> Bool {
   0 <= seahorse < @reach.count and not @order.has(seahorse)
 }
 
 pub fn Chain.can_add(self, seahorse: Int) -> Bool {
   claim result == is_legal(@reach, @order, seahorse)
 
-  if not @is_unused(seahorse) { return false }
+  if not @is_free(seahorse) { return false }
   end = @order.last() else return true
   @reach.joins(end, seahorse)
 }
