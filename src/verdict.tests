@@ -1,0 +1,59 @@
+import random
+import ./plain { can_force_win, legal_links, numbered_reach }
+
+fn expect_right_verdict(chain: Chain) {
+  expect (judge(chain) is :wins(_, _)) == can_force_win(chain.reach, chain.order)
+}
+
+fn ring(count: Size) -> Reach {
+  Reach { count, lines: List.filled_by(count, at => (at, (at + 1) % count)) }
+}
+
+test "the opener wins a ring just when its length is odd" {
+  count = Size(each(3..12))
+  expect (judge(Chain(ring(count))) is :wins(_, _)) == (count % 2 == 1)
+}
+
+test "an odd loop has to be walked the long way round" {
+  // A stem 0 1 2 leads to the loop 2 3 4 5 6, and 7 hangs from 3. Going on by 3 loses to 7, but
+  // going on by 6 reaches 3 on the other side's turn.
+  lines: List<(Int, Int)> = [(0, 1), (1, 2), (2, 3), (3, 4), (4, 5), (5, 6), (6, 2), (3, 7)]
+  start = Chain(Reach { count: 8, lines }).extended(0)
+  expect winning_links(start) == [1]
+  expect winning_links(start.extended(1).extended(2)) == [6]
+}
+
+test "the opener wins three triangles that hang from one seahorse" {
+  var lines = List<(Int, Int)>()
+  for a in [1, 4, 7] { lines += [(0, a), (a, a + 1), (a + 1, a + 2), (a + 2, a)] }
+  expect winning_links(Chain(Reach { count: 10, lines })) == [1, 2, 3, 4, 5, 6, 7, 8, 9]
+}
+
+test "every set of lines among up to six seahorses is judged as the model judges it" {
+  set_time_limit(120s)
+  for count in 0..=6 {
+    for number in 0..(1 << (count * (count - 1) / 2)) {
+      start = Chain(numbered_reach(count, number))
+      expect_right_verdict(start)
+
+      // The other openings are this one with the seahorses renumbered.
+      if count > 0 { expect_right_verdict(start.extended(0)) }
+    }
+  }
+}
+
+type Count = Int where 1 <= it <= 14
+
+test "the winning links are the model's, all along a random chain" (count: Count, seed: u32) {
+  var rng = random.new(seed), lines = List<(Int, Int)>()
+  for _ in 0..rng.below(2 * count) { lines.push((rng.below(count), rng.below(count))) }
+  reach = Reach { count, lines }
+  var chain = Chain(reach)
+  loop {
+    links = legal_links(reach, chain.order)
+    expect_right_verdict(chain)
+    expect winning_links(chain)
+      == links.filter(link => not can_force_win(reach, chain.order + [link]))
+    chain.add(rng.choice(links) else break)
+  }
+}
