@@ -54,7 +54,7 @@ pub fn Chain.choices(self) -> List<Int> {
 }
 
 pub fn Chain.add(edit self, seahorse: Int) {
-  require @can_add(seahorse)
+  proved require is_legal(@reach, @order, seahorse)
   claim @order == old @order + [seahorse] and @reach == old @reach
 
   @order.push(seahorse)
@@ -62,7 +62,7 @@ pub fn Chain.add(edit self, seahorse: Int) {
 
 // A copy of the chain that's one link longer.
 pub fn Chain.extended(self, seahorse: Int) -> Chain {
-  require @can_add(seahorse)
+  proved require is_legal(@reach, @order, seahorse)
   claim result.order == @order + [seahorse] and result.reach == @reach
 
   var longer = self

@@ -1,0 +1,163 @@
+// The chain as a game between the player and the computer.
+import random { Rng }
+import ./chain { Chain, Reach, is_legal }
+import ./pairing { Pairing, beats_mover, mover_wins, partner_answers }
+import ./verdict { judge, winning_links }
+
+pub type Side = player | computer
+
+pub table Side.other(self) -> Side {
+  :player   => :computer
+  :computer => :player
+}
+
+// How often the computer throws away a won chain, on a turn that allows it.
+pub table Level | slips_in_100: Int {
+  easy          | 40
+  medium        | 15
+  perfect       | 0
+}
+
+// The computer took up this pairing when the chain had `since` seahorses, and followed it until it
+// had `dropped_at`, or else to this moment.
+pub data Plan { pairing: Pairing, since: Size, dropped_at: Size? = none }
+
+// Each of the computer's links in the plan's stretch is the partner of the link before it.
+spec fn was_followed(plan: Plan, order: [Int]) -> Bool {
+  until = plan.dropped_at else order.size
+  plan.since <= until <= order.size and every at in plan.since + 1..until {
+    if (at - plan.since) % 2 == 1 { plan.pairing.partner(order[at - 1]) == order[at] }
+  }
+}
+
+spec fn is_players_turn(opener: Side, size: Int) -> Bool { (size % 2 == 0) == (opener is :player) }
+
+pub spec fn starts_in_computers_favor(reach: Reach, opener: Side) -> Bool {
+  mover_wins(reach, []) == (opener is :computer)
+}
+
+// The computer answers at once, so it's always the player's turn unless the computer is stuck.
+pub type Duel {
+  pub readonly chain: Chain,
+  pub readonly opener: Side,
+  pub readonly level: Level,
+  pub readonly plan: Plan?,  // The latest one.
+}
+  claim is_players_turn(@opener, @chain.order.size)
+    or every link in 0..@chain.reach.count { not is_legal(@chain.reach, @chain.order, link) }
+  claim if @plan is some(plan) {
+    is_players_turn(@opener, plan.since) and was_followed(plan, @chain.order)
+  }
+  claim if @plan is some(plan) and plan.dropped_at is none {
+    is_players_turn(@opener, @chain.order.size)
+      and beats_mover(plan.pairing, @chain.reach, @chain.order)
+  }
+  claim if @level is :perfect and starts_in_computers_favor(@chain.reach, @opener) {
+    @plan is some(plan) and plan.dropped_at is none
+  }
+
+pub fn Duel.start(reach: Reach, opener: Side, level: Level, edit rng: Rng) -> Duel {
+  claim result.chain.reach == reach and result.opener == opener and result.level == level
+  claim result.chain.order.size <= if opener is :player { 0 } else { 1 }
+
+  var chain = Chain(reach)
+  plan: Plan? = match opener {
+    :computer => answer_afresh(edit chain, level, edit rng)
+    :player => if judge(chain) is :loses(pairing) { Plan { pairing, since: 0 } } else { none }
+  }
+
+  Duel { chain, opener, level, plan }
+}
+
+// Whose link is at this position in the chain.
+pub fn Duel.side_at(self, position: Int) -> Side {
+  if position % 2 == 0 { @opener } else { @opener.other() }
+}
+
+pub fn Duel.winner(self) -> Side? {
+  // The game ends just when the chain can't be extended, and whoever's turn it is then loses.
+  claim (result is none)
+    == any link in 0..@chain.reach.count { is_legal(@chain.reach, @chain.order, link) }
+  claim if result is some(side) {
+    (side is :computer) == is_players_turn(@opener, @chain.order.size)
+  }
+
+  // At full strength, the computer never loses a chain that starts in its favor.
+  claim if @level is :perfect and starts_in_computers_favor(@chain.reach, @opener) {
+    result != :player
+  }
+
+  if @chain.choices().is_empty() { @side_at(@chain.order.size).other() } else { none }
+}
+
+// Adds the player's link, and the computer's answer if it has one.
+pub fn Duel.play(edit self, link: Int, edit rng: Rng) {
+  proved require is_legal(@chain.reach, @chain.order, link)
+  claim (old @chain.order + [link]).is_prefix_of(@chain.order)
+  claim @chain.order.size <= old @chain.order.size + 2
+  claim @chain.reach == old @chain.reach and @opener == old @opener and @level == old @level
+
+  spec before = @chain.order
+  @chain.add(link)
+  if edit @plan is some(plan) and plan.dropped_at is none {
+    proof partner_answers(plan.pairing, @chain.reach, before, link)
+    if slip(@chain, @level, edit rng) is some(mistake) {
+      plan.dropped_at = @chain.order.size
+      @chain.add(mistake)
+    } else {
+      @chain.add(plan.pairing.partner(link) else panic("a winning pairing answers every link"))
+    }
+  } else if answer_afresh(edit @chain, @level, edit rng) is some(new_plan) {
+    @plan = new_plan
+  }
+}
+
+// Makes the computer's link, unless it's stuck. Returns the plan to follow if that link wins.
+fn answer_afresh(edit chain: Chain, level: Level, edit rng: Rng) -> Plan? {
+  claim chain.reach == old chain.reach and (old chain.order).is_prefix_of(chain.order)
+  claim chain.order.size == old chain.order.size + 1
+    or (result is none
+      and chain.order == old chain.order
+      and every link in 0..chain.reach.count { not is_legal(chain.reach, chain.order, link) })
+  claim if result is some(plan) {
+    plan.since == chain.order.size
+      and plan.dropped_at is none
+      and beats_mover(plan.pairing, chain.reach, chain.order)
+  }
+
+  claim if level is :perfect and mover_wins(chain.reach, old chain.order) { result is not none }
+
+  :wins(link, pairing) = judge(chain) else {
+    if trickiest_link(chain, edit rng) is some(best_hope) { chain.add(best_hope) }
+    return none
+  }
+
+  if slip(chain, level, edit rng) is some(mistake) {
+    chain.add(mistake)
+    return none
+  }
+
+  chain.add(link)
+  Plan { pairing, since: chain.order.size }
+}
+
+// Now and then, below full strength, picks a link that loses.
+fn slip(chain: Chain, level: Level, edit rng: Rng) -> Int? {
+  claim if level is :perfect { result is none }
+
+  if rng.below(100) >= level.slips_in_100 { return none }
+  winning = winning_links(chain)
+  rng.choice(chain.choices().filter(link => not winning.has(link)))
+}
+
+// In a lost chain, picks the link after which the player is likeliest to go wrong.
+fn trickiest_link(chain: Chain, edit rng: Rng) -> Int? {
+  claim (result is none) == chain.choices().is_empty()
+
+  var links = chain.choices()
+  rng.shuffle(edit links)
+  links.min_by(link => {
+    longer = chain.extended(link)
+    F64(winning_links(longer).size) / F64(longer.choices().size)
+  })
+}

@@ -1,0 +1,79 @@
+import ./plain { can_force_win, legal_links }
+
+type Count = Int where 1 <= it <= 10
+
+fn random_reach(count: Count, edit rng: Rng) -> Reach {
+  var lines = List<(Int, Int)>()
+  for _ in 0..rng.below(2 * count) { lines.push((rng.below(count), rng.below(count))) }
+  Reach { count, lines }
+}
+
+// Whether any way of playing on beats the computer.
+fn can_be_beaten(duel: Duel, edit rng: Rng) -> Bool {
+  if duel.winner() is some(side) { return side is :player }
+  for link in legal_links(duel.chain.reach, duel.chain.order) {
+    var next = duel
+    next.play(link, edit rng)
+    if can_be_beaten(next, edit rng) { return true }
+  }
+
+  false
+}
+
+test "at full strength, it can be beaten just when the chain starts in the player's favor" (
+  count: Count,
+  opener: Side,
+  seed: u32,
+) {
+  var rng = random.new(seed)
+  reach = random_reach(count, edit rng)
+  duel = Duel.start(reach, opener, :perfect, edit rng)
+  expect can_be_beaten(duel, edit rng) == (can_force_win(reach, []) == (opener is :player))
+}
+
+test "at full strength, it wins after the player's first mistake" (
+  count: Count,
+  opener: Side,
+  seed: u32,
+) {
+  var rng = random.new(seed), has_erred = false
+  reach = random_reach(count, edit rng)
+  var duel = Duel.start(reach, opener, :perfect, edit rng)
+  while rng.choice(legal_links(reach, duel.chain.order)) is some(link) {
+    if can_force_win(reach, duel.chain.order + [link]) { has_erred = true }
+    duel.play(link, edit rng)
+  }
+
+  if has_erred { expect duel.winner() == :computer }
+}
+
+// The computer wins by answering 0 with 1, and loses by answering with 2.
+fn losses_in_200_games(level: Level) -> Int {
+  reach = Reach { count: 4, lines: [(0, 1), (0, 2), (2, 3)] }
+  var rng = random.new(1), losses = 0
+  for _ in 0..200 {
+    var duel = Duel.start(reach, :player, level, edit rng)
+    duel.play(0, edit rng)
+    if duel.winner() is none {
+      expect duel.plan?.dropped_at == 1
+      duel.play(3, edit rng)
+    }
+
+    if duel.winner() == :player { losses += 1 }
+  }
+
+  losses
+}
+
+test "the lower levels slip about as often as they say" {
+  expect 60 <= losses_in_200_games(:easy) <= 100
+  expect 15 <= losses_in_200_games(:medium) <= 45
+  expect losses_in_200_games(:perfect) == 0
+}
+
+test "in a lost chain, it leaves the player a way to go wrong" (seed: u32) {
+  // Only the middle of this row of four gives the player a choice.
+  var rng = random.new(seed)
+  row = Reach { count: 4, lines: [(0, 1), (1, 2), (2, 3)] }
+  expect Duel.start(row, :computer, :perfect, edit rng).chain.order[0] is 1 | 2
+}
