@@ -1,0 +1,95 @@
+// The turns before the chain, in which the two sides move seahorses. The opener goes first.
+import random { Rng }
+import ./duel { Level, Side }
+import ./meadow { Direction, Meadow, Scale }
+import ./verdict { pair_count }
+
+pub type Move = swim(Int, Direction) | pass
+
+// Each seahorse swims only once, so that a move can't simply be undone.
+pub type AlreadySwam {}
+
+pub type Warmup {
+  pub readonly meadow: Meadow,
+  pub readonly opener: Side,
+  pub readonly turns_left: Size,
+  pub readonly swimmers: List<Int> = [],
+}
+
+pub fn Warmup.new(meadow: Meadow, opener: Side) -> Warmup {
+  Warmup { meadow, opener, turns_left: 2 * meadow.scale.swims_each }
+}
+
+// Most herds can be paired in full, which would leave the side with the last swim little to do. So
+// this looks for one that can't.
+pub fn Warmup.deal(scale: Scale, opener: Side, edit rng: Rng) -> Warmup {
+  loop {
+    warmup = Warmup(Meadow.scatter(scale, edit rng), opener)
+    if warmup.favored() == opener { return warmup }
+  }
+}
+
+// Whose swim it is, or none once the chain is to start.
+pub fn Warmup.turn(self) -> Side? {
+  if @turns_left == 0 { return none }
+  if @turns_left % 2 == 0 { @opener } else { @opener.other() }
+}
+
+pub fn Warmup.make(edit self, move: Move) {
+  require @turns_left > 0
+  claim if fails { self == old self } else { @turns_left == old @turns_left - 1 }
+
+  if move is :swim(seahorse, direction) {
+    if @swimmers.has(seahorse) { fail AlreadySwam {} }
+    @meadow.swim(seahorse, direction)
+    @swimmers.push(seahorse)
+  }
+
+  @turns_left -= 1
+}
+
+pub fn Warmup.computer_move(self, level: Level, edit rng: Rng) -> Move {
+  if rng.below(100) >= level.slips_in_100 { return @best_move(edit rng) }
+  (rng.choice(@outcomes()) else panic("passing is always allowed")).move
+}
+
+// Looks one reply ahead, for the move that leaves the other side the smallest share of good ones.
+pub fn Warmup.best_move(self, edit rng: Rng) -> Move {
+  side = @turn() else panic("there's a swim left")
+  var outcomes = @outcomes()
+  rng.shuffle(edit outcomes)
+  best = outcomes.min_by(outcome => (outcome.warmup.risk_for(side), outcome.move is :pass))
+  (best else panic("passing is always allowed")).move
+}
+
+data Outcome { move: Move, warmup: Warmup }
+
+// Every legal move, with what it leads to.
+fn Warmup.outcomes(self) -> List<Outcome> {
+  var moves: List<Move> = [:pass]
+  for seahorse in 0..@meadow.spots.size {
+    for direction in Direction.all { moves.push(:swim(seahorse, direction)) }
+  }
+
+  moves.filter_map(move => {
+    var warmup = self
+    warmup.make(move) catch _ { return none }
+    Outcome { move, warmup }
+  })
+}
+
+// From 0 to 1, after a move by this side.
+fn Warmup.risk_for(self, side: Side) -> F64 {
+  if @turns_left == 0 {
+    return if @favored() == side { 0.0 } else { 1.0 }
+  }
+
+  replies = @outcomes()
+  F64(replies.count(reply => reply.warmup.favored() != side)) / F64(replies.size)
+}
+
+// Who would win the chain if it started now. It's quicker than `judge` but isn't proved, so it only
+// guides the swims, and is never announced.
+fn Warmup.favored(self) -> Side {
+  if 2 * pair_count(@meadow.reach()) == @meadow.spots.size { @opener.other() } else { @opener }
+}
