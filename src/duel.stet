@@ -36,6 +36,13 @@ pub spec fn starts_in_computers_favor(reach: Reach, opener: Side) -> Bool {
   mover_wins(reach, []) == (opener is :computer)
 }
 
+// Who can force a win of a chain that hasn't started.
+pub fn favored_side(reach: Reach, opener: Side) -> Side {
+  claim (result is :computer) == starts_in_computers_favor(reach, opener)
+
+  if judge(Chain(reach)) is :wins(_, _) { opener } else { opener.other() }
+}
+
 // The computer answers at once, so it's always the player's turn unless the computer is stuck.
 pub type Duel {
   pub readonly chain: Chain,

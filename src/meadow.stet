@@ -13,13 +13,13 @@ pub table Scale | seahorses: Size | rows: Size | spots_per_row: Size | swims_eac
 // Columns count half steps, so even rows use the even columns and odd rows the odd ones.
 pub data Spot { row: Int, column: Int }
 
-pub table Direction | down: Int | right: Int {
-  e                 | 0         | 2
-  se                | 1         | 1
-  sw                | 1         | -1
-  w                 | 0         | -2
-  nw                | -1        | -1
-  ne                | -1        | 1
+pub table Direction | down: Int | right: Int | in_full: Str {
+  e                 | 0         | 2          | "east"
+  se                | 1         | 1          | "southeast"
+  sw                | 1         | -1         | "southwest"
+  w                 | 0         | -2         | "west"
+  nw                | -1        | -1         | "northwest"
+  ne                | -1        | 1          | "northeast"
 }
 
 pub fn Spot.toward(self, direction: Direction) -> Spot {

@@ -1,0 +1,33 @@
+// What the player can type. Single letters always name seahorses, so other commands are words.
+import ./meadow { Direction }
+import ./picture { seahorse_named }
+
+pub type Command = link(Int) | swim(Int, Direction) | pass | look | help | quit | unknown
+
+pub fn parse_command(line: Str, herd_size: Size) -> Command {
+  lower = line.lower_ascii()
+  match lower.words().list() {
+    [] | ["look"] => :look
+    ["pass"] => :pass
+    ["help"] | ["?"] => :help
+    ["quit"] => :quit
+    [letter] => :link(seahorse_named(letter, herd_size) else return :unknown)
+    [letter, way] => {
+      seahorse = seahorse_named(letter, herd_size) else return :unknown
+      :swim(seahorse, Direction.from_name(way) else return :unknown)
+    }
+    else => :unknown
+  }
+}
+
+test "commands are read in either case, with any spacing" {
+  expect parse_command("  b \t NE ", 10) == :swim(1, :ne)
+  expect parse_command("E e", 10) == :swim(4, :e)
+  expect parse_command("Q", 20) == :link(16)
+  expect parse_command("Quit", 20) == :quit
+  expect parse_command("", 10) == :look
+}
+
+test "anything else is unknown" {
+  expect parse_command(each("k", "k e", "a n", "a e e", "ab", "é"), 10) == :unknown
+}
