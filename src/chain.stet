@@ -69,3 +69,10 @@ pub fn Chain.extended(self, seahorse: Int) -> Chain {
   longer.add(seahorse)
   longer
 }
+
+// The chain when it had this many seahorses.
+pub fn Chain.as_it_was(self, size: Size) -> Chain {
+  require size <= @order.size
+
+  Chain { reach: @reach, order: @order[..size] }
+}

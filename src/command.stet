@@ -1,14 +1,15 @@
-// What the player can type. Single letters always name seahorses, so other commands are words.
+// What the player can type. In play, single letters name seahorses, so other commands are words.
 import ./meadow { Direction }
 import ./picture { seahorse_named }
 
-pub type Command = link(Int) | swim(Int, Direction) | pass | look | help | quit | unknown
+pub type Command = link(Int) | swim(Int, Direction) | pass | hint | look | help | quit | unknown
 
 pub fn parse_command(line: Str, herd_size: Size) -> Command {
   lower = line.lower_ascii()
   match lower.words().list() {
     [] | ["look"] => :look
     ["pass"] => :pass
+    ["hint"] => :hint
     ["help"] | ["?"] => :help
     ["quit"] => :quit
     [letter] => :link(seahorse_named(letter, herd_size) else return :unknown)
@@ -17,6 +18,16 @@ pub fn parse_command(line: Str, herd_size: Size) -> Command {
       :swim(seahorse, Direction.from_name(way) else return :unknown)
     }
     else => :unknown
+  }
+}
+
+// Reads the answer to a yes-or-no question.
+pub fn parse_consent(line: Str) -> Bool? {
+  lower = line.lower_ascii()
+  match lower.trim() {
+    "y" | "yes" => true
+    "n" | "no" => false
+    else => none
   }
 }
 

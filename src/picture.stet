@@ -10,6 +10,13 @@ pub fn names(seahorses: [Int], separator: Str = " ") -> Text {
   seahorses.map(seahorse => name(seahorse)).join(separator)
 }
 
+// As in "A, B or C".
+pub fn alternatives(seahorses: [Int]) -> Text {
+  if seahorses.size <= 1 { return names(seahorses) }
+  last = seahorses.size - 1
+  "{names(seahorses[..last], ", ")} or {name(seahorses[last])}"
+}
+
 // The number of the seahorse with this letter, in either case.
 pub fn seahorse_named(word: Str, count: Size) -> Int? {
   if word.size != 1 { return none }
@@ -19,6 +26,7 @@ pub fn seahorse_named(word: Str, count: Size) -> Int? {
 table Stroke | level: u8 | falling: u8 | rising: u8 {
   reach      | '-'       | '\\'        | '/'
   tails      | '*'       | '*'         | '*'
+  pair       | '#'       | '#'         | '#'
 }
 
 // Shows the free spots too, since a seahorse may swim to them.
@@ -35,8 +43,8 @@ pub fn of_meadow(meadow: Meadow) -> Text {
   canvas.text()
 }
 
-// Shows the chain's links, and the lines that it could still follow.
-pub fn of_chain(meadow: Meadow, chain: Chain) -> Text {
+// Shows the chain's links and the lines that it could still follow, and marks any pairs.
+pub fn of_chain(meadow: Meadow, chain: Chain, pairs: [(Int, Int)] = []) -> Text {
   var canvas = Canvas(meadow)
   for (a, b) in chain.reach.lines {
     if is_in_play(chain, a) and is_in_play(chain, b) {
@@ -48,6 +56,7 @@ pub fn of_chain(meadow: Meadow, chain: Chain) -> Text {
     canvas.line(meadow.spots[chain.order[at - 1]], meadow.spots[chain.order[at]], :tails)
   }
 
+  for (a, b) in pairs { canvas.line(meadow.spots[a], meadow.spots[b], :pair) }
   for seahorse, spot in meadow.spots { canvas.label(spot, label_in(chain, seahorse)) }
   canvas.text()
 }

@@ -1,9 +1,11 @@
 // One game as a conversation: a line comes in, and lines to print go out. It uses no ports.
 import random { Rng }
-import ./command { Command, parse_command }
+import ./command { parse_command, parse_consent }
 import ./duel { Duel, Level, Side, favored_side }
+import ./lesson
 import ./meadow { Meadow, Obstacle }
-import ./picture { name, names }
+import ./picture { alternatives, name, names }
+import ./verdict { winning_links }
 import ./warmup { AlreadySwam, Move, Warmup }
 
 const rules = """
@@ -16,13 +18,14 @@ const commands = """
   B ne    swim B one spot: e, se, sw, w, nw or ne
   pass    skip your swim
   B       add B to the chain
+  hint    ask who is ahead, and what to play
   look    show the meadow again
   quit    leave the game
   A seahorse swims only once, and may not split the herd. Whoever swims first
   also opens the chain, with any seahorse.
   """
 
-type Phase = swimming(Warmup) | linking(Duel) | finished
+type Phase = swimming(Warmup) | linking(Duel) | offering_lesson(Duel) | finished
 
 pub type Session { meadow: Meadow, level: Level, rng: Rng, phase: Phase, unsent: List<Text> = [] }
 
@@ -42,12 +45,12 @@ pub fn Session.hear(edit self, line: Str) {
   command = parse_command(line, @meadow.spots.size)
   match (command, copy @phase) {
     (_, :finished) => {}
-    (:quit, _) => {
-      @say("The seahorses drift away. Goodbye!")
-      @phase = :finished
-    }
+    (:quit, _) => @finish()
     (:help, _) => @say_and_ask("{rules}\n\n{commands}")
     (:look, _) => @look()
+    (_, :offering_lesson(duel)) => @offer_lesson(duel, line)
+    (:hint, :swimming(warmup)) => @say_and_ask(swim_hint(warmup, @rng))
+    (:hint, :linking(duel)) => @say_and_ask(link_hint(duel))
     (:swim(seahorse, direction), :swimming(warmup)) => @swim(warmup, :swim(seahorse, direction))
     (:pass, :swimming(warmup)) => @swim(warmup, :pass)
     (:link(_) | :unknown, :swimming(_)) =>
@@ -124,17 +127,28 @@ fn Session.link(edit self, take duel: Duel, seahorse: Int) {
 }
 
 fn Session.continue_chain(edit self, duel: Duel) {
-  @phase = :linking(duel)
+  @phase = if duel.winner() is none { :linking(duel) } else { :offering_lesson(duel) }
   @look()
-  if duel.winner() is not none { @phase = :finished }
+}
+
+fn Session.offer_lesson(edit self, duel: Duel, answer: Str) {
+  is_curious = parse_consent(answer) else return @ask()
+  if is_curious { @say("{lesson.teach(@meadow, duel)}\n") }
+  @finish()
+}
+
+fn Session.finish(edit self) {
+  @say("The seahorses drift away. Goodbye!")
+  @phase = :finished
 }
 
 fn Session.look(edit self) {
   match copy @phase {
     :swimming(_) => @show(picture.of_meadow(@meadow))
-    :linking(duel) => {
+    :linking(duel) | :offering_lesson(duel) => {
       @show(picture.of_chain(@meadow, duel.chain))
       if not duel.chain.order.is_empty() { @say("Chain: {names(duel.chain.order, "-")}") }
+      if duel.winner() is some(side) { @say(outcome(side)) }
     }
     :finished => {}
   }
@@ -146,6 +160,7 @@ fn Session.ask(edit self) {
   match @phase {
     :swimming(warmup) => @say(swim_prompt(warmup))
     :linking(duel) => @say(link_prompt(duel))
+    :offering_lesson(_) => @say("Curious about the pairing behind it? Type yes or no.")
     :finished => {}
   }
 }
@@ -161,12 +176,35 @@ fn swim_prompt(warmup: Warmup) -> Text {
 }
 
 fn link_prompt(duel: Duel) -> Text {
-  match duel.winner() {
-    some(:player) => "I cannot extend the chain. You win!"
-    some(:computer) => "You cannot extend the chain. I win!"
-    none if duel.chain.order.is_empty() => "Open the chain with any seahorse."
-    none => "Your link. Within reach: {names(duel.chain.choices())}"
+  if duel.chain.order.is_empty() { return "Open the chain with any seahorse." }
+  "Your link. Within reach: {names(duel.chain.choices())}"
+}
+
+table outcome(winner: Side) -> Str {
+  :player   => "I cannot extend the chain. You win!"
+  :computer => "You cannot extend the chain. I win!"
+}
+
+// Draws from a copy of the generator, so that asking doesn't change how the computer plays.
+fn swim_hint(warmup: Warmup, game_rng: Rng) -> Text {
+  var rng = copy game_rng
+  aim = match warmup.opener {
+    :player => "You open, so you want a herd that can't all be paired up along the lines."
+    :computer => "I open, so you want a herd that can all be paired up along the lines."
   }
+
+  standing = match favored_side(warmup.meadow.reach(), warmup.opener) {
+    :player => "favors you"
+    :computer => "favors me"
+  }
+
+  "{aim}\nAs it stands, the meadow {standing}. You might {describe(warmup.best_move(edit rng))}."
+}
+
+fn link_hint(duel: Duel) -> Text {
+  links = winning_links(duel.chain)
+  if links.is_empty() { return "Whatever you link, I can force a win." }
+  "You can force a win with {alternatives(links)}."
 }
 
 fn Session.say(edit self, text: Str) { @unsent.push(text) }

@@ -74,9 +74,34 @@ test "whatever is typed gets a reply" (opener: Side, level: Level, seed: u32, no
   for junk in noise {
     for _ in 0..20 {
       letter = name(rng.below(11))
-      lines = [junk, letter, letter, "{letter} e", "{letter} nw", "pass", "help", "look"]
+      lines = [junk, letter, letter, "{letter} e", "{letter} nw", "pass", "help", "look", "hint"]
       if session.is_finished() { return }
       expect not session.reply(lines[rng.below(lines.size)]).is_empty()
     }
   }
+}
+
+test "a hint names every winning link, or says that there's none" {
+  var session = forked_chain()
+  expect session.reply("hint").starts_with("You can force a win with A, B, C, D, F, I or J.\n")
+  _ = session.reply("c")
+  expect session.reply("hint").starts_with("You can force a win with F or J.\n")
+  var lost = forked_chain()
+  _ = lost.reply("h")
+  expect lost.reply("hint").starts_with("Whatever you link, I can force a win.\n")
+}
+
+test "a hint about the swims says who is ahead, and changes nothing" {
+  var asked = player_first(), unasked = player_first()
+  expect asked.reply("hint").contains("As it stands, the meadow favors you. You might ")
+  expect asked.reply("pass") + asked.reply("pass") == unasked.reply("pass") + unasked.reply("pass")
+}
+
+test "the lesson is given only to a player who asks for it" {
+  (answer, is_taught) = each(("yes", true), (" Y ", true), ("no", false), ("quit", false))
+  var session = forked_chain()
+  _ = session.reply("c") + session.reply("j")
+  expect session.reply("a") == "Curious about the pairing behind it? Type yes or no."
+  expect session.reply(answer).contains("Pairs:") == is_taught
+  expect session.is_finished()
 }
