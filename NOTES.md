@@ -20,3 +20,20 @@ SPEC.md is a short brief. These are the readings that were chosen where it's sil
 5. When the computer says who can force a win, it's right, even with loops of odd length.
 6. The pairing that it teaches me as its own is the one that it really followed.
 7. A swim never loses a seahorse, puts two on one spot or splits the herd.
+
+## Other rules that a player would notice
+- Each side has two swims, or three in the large meadow. A seahorse swims only once, and a refused
+  swim or link costs no turn.
+- A new herd has a triangle, and can't all be paired up, so it favors the opener until swims change
+  that. Herds are even, since the opener wins any odd one.
+- On 40% of its turns at easy, and 15% at medium, the computer swims at random, or picks a losing
+  link in a won chain if there is one.
+- In a lost chain, the computer picks the link that leaves the smallest share of winning replies.
+- In a won chain it keeps to its pairing, even if another link would win sooner.
+- Who the chain favors is announced when it starts. After that, only a hint says who is ahead, and
+  asking for one doesn't change how the computer plays.
+- The lesson shows the last pairing that the computer took up. If it never had one, it shows one
+  that the player could have used. It also names each link that gave away a win.
+- In a picture of the chain, `[B]` is the end, small letters are used, `*` is a link and `#` a pair.
+- The end of input leaves the game quietly, with exit code 0. A bad option exits with 2, and input
+  that can't be read with 1.
