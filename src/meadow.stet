@@ -122,8 +122,6 @@ fn lines_among(spots: [Spot]) -> List<(Int, Int)> {
 
   var lines = List<(Int, Int)>()
   for b in 0..spots.size {
-    invariant has_lines_before(lines, spots, 0, b)
-
     for a in 0..b {
       invariant has_lines_before(lines, spots, a, b)
 

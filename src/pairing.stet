@@ -99,6 +99,7 @@ pub proof fn pairing_wins(pairing: Pairing, reach: Reach, order: [Int]) {
       mover_wins(reach, order + [link])
     }
   } by {
+    // Answering with the partner leaves the same situation, two seahorses later.
     partner_answers(pairing, reach, order, link)
     if pairing.partner(link) is some(answer) {
       pigeonhole_in_range(order + [link] + [answer], seahorse => seahorse, 0, reach.count)
