@@ -2,17 +2,21 @@
 """Plays whole games against the built program, knowing only what it prints.
 
 The lines of reach are read from the picture, and each verdict and hint is compared with a search
-of every way to play.
+of every way to play. Every loop and every wait has a bound, so a fault can't hang the gate.
 """
+import contextlib
 import functools
 import itertools
 import os
 import random
 import re
 import subprocess
+import threading
 
 PROMPTS = ("Your swim", "Your link", "Open the chain", "Curious")
 DIRECTIONS = ["e", "se", "sw", "w", "nw", "ne"]
+SWIMS_EACH = {"small": 2, "medium": 2, "large": 3}
+SECONDS_PER_GAME = 30  # A game takes well under one.
 
 
 def read_reach(text):
@@ -32,14 +36,14 @@ def read_reach(text):
     return reach
 
 
-def play(size, level, is_first, seed):
-    """Returns whether the chain started in the player's favor, and whether the player won."""
-    rng = random.Random(seed)
-    command = [os.environ["PROGRAM"], "--size", size, "--level", level, "--seed", str(seed)]
-    print(*command[1:], "--first" * is_first)
+@contextlib.contextmanager
+def started(options):
+    """Yields the running game, and a function that types a line and reads up to the next prompt."""
+    print(*options)
     game = subprocess.Popen(
-        command + ["--first"] * is_first, stdin=subprocess.PIPE, stdout=subprocess.PIPE, text=True
+        [os.environ["PROGRAM"], *options], stdin=subprocess.PIPE, stdout=subprocess.PIPE, text=True
     )
+    watchdog = threading.Timer(SECONDS_PER_GAME, game.kill)
 
     def say(line=None):
         if line is not None:
@@ -48,17 +52,47 @@ def play(size, level, is_first, seed):
         for reply in game.stdout:
             heard += reply
             if reply.startswith(PROMPTS):
-                break
+                return heard
+        assert game.wait() == 0, f"it crashed or ran out of time, after {line!r}:\n{heard[-2000:]}"
         return heard
 
-    heard = say()
-    while "Your swim" in heard:
-        advice = re.search(r"You might swim (\w) (north|south)?(\w)", say("hint"))
-        if advice and seed % 2 == 0:
-            heard = say(f"{advice[1]} {(advice[2] or '')[:1]}{advice[3]}")
-        else:
-            heard = say(rng.choice(["pass", f"{rng.choice('ABCDEFGHIJ')} {rng.choice(DIRECTIONS)}"]))
+    watchdog.start()
+    try:
+        yield game, say
+    finally:
+        watchdog.cancel()
+        game.kill()
+        game.wait()
 
+
+def take_swim(say, follows_hint, rng):
+    """Uses up one turn of swimming, and returns the reply."""
+    advice = re.search(r"You might (swim (\w) (north|south)?(\w)\w+|pass)\.", say("hint"))
+    if follows_hint and advice[2]:
+        heard = say(f"{advice[2]} {(advice[3] or '')[:1]}{advice[4]}")
+        assert heard.startswith(f"You {advice[1]}.\n"), f"the hint was to {advice[1]}:\n{heard}"
+        return heard
+
+    # A random swim is often refused.
+    for _ in range(rng.randrange(8)):
+        heard = say(f"{rng.choice('ABCDEFGHIJ')} {rng.choice(DIRECTIONS)}")
+        if heard.startswith("You swim"):
+            return heard
+
+    heard = say("pass")
+    assert heard.startswith("You pass.\n"), heard
+    return heard
+
+
+def play(game, say, size, is_first, seed):
+    """Returns whether the chain started in the player's favor, and whether the player won."""
+    rng = random.Random(seed)
+    heard = say()
+    for left in range(SWIMS_EACH[size], 0, -1):
+        assert f"Your swim ({left} left)" in heard, heard
+        heard = take_swim(say, seed % 2 == 0, rng)
+
+    assert "The swims are over." in heard, heard
     reach = read_reach(heard)
     assert len(reach) == {"small": 10, "medium": 14, "large": 20}[size], heard
 
@@ -97,7 +131,10 @@ perfect_results = set()
 for size, level, is_first, seed in itertools.product(
     ["small", "medium", "large"], ["easy", "perfect"], [False, True], range(8)
 ):
-    is_favored, has_won = play(size, level, is_first, seed)
+    options = ["--size", size, "--level", level, "--seed", str(seed)] + ["--first"] * is_first
+    with started(options) as (game, say):
+        is_favored, has_won = play(game, say, size, is_first, seed)
+
     assert has_won or not is_favored, "the player never slips"
     if level == "perfect":
         assert has_won == is_favored
