@@ -23,6 +23,8 @@ pub table Direction | down: Int | right: Int | in_full: Str {
 }
 
 pub fn Spot.toward(self, direction: Direction) -> Spot {
+  claim is_step(self, direction, result)
+
   Spot { row: @row + direction.down, column: @column + direction.right }
 }
 
@@ -35,13 +37,29 @@ fn Spot.touches(self, other: Spot) -> Bool {
 }
 
 // By Pythagoras: a column is half a step wide, and a row is √3 / 2 steps high.
-spec fn is_one_step_apart(a: Spot, b: Spot) -> Bool {
+pub spec fn is_one_step_apart(a: Spot, b: Spot) -> Bool {
   rows = a.row - b.row
   columns = a.column - b.column
   3 * rows * rows + columns * columns == 4
 }
 
+// By the compass, and not by Direction's columns. Rows count southward, and columns eastward.
+pub spec fn is_step(from: Spot, direction: Direction, to: Spot) -> Bool {
+  is_one_step_apart(from, to)
+    and (to.row < from.row) == (direction is :nw | :ne)
+    and (to.row > from.row) == (direction is :sw | :se)
+    and (to.column > from.column) == (direction is :ne | :e | :se)
+}
+
+// The spots of a row are two columns apart, and every other row starts one column in.
+pub spec fn is_inside(scale: Scale, spot: Spot) -> Bool {
+  from_first = spot.column - spot.row % 2
+  0 <= spot.row < scale.rows and from_first % 2 == 0 and 0 <= from_first / 2 < scale.spots_per_row
+}
+
 pub fn Scale.has(self, spot: Spot) -> Bool {
+  claim result == is_inside(self, spot)
+
   0 <= spot.row < @rows
     and 0 <= spot.column < 2 * @spots_per_row
     and spot.row % 2 == spot.column % 2
@@ -52,7 +70,7 @@ pub type Obstacle = edge | seahorse | splits_herd
 // Seahorse n is at `spots[n]`.
 pub type Meadow { pub readonly scale: Scale, pub readonly spots: List<Spot> }
   claim @spots.size == @scale.seahorses
-  claim every spot in @spots { @scale.has(spot) }
+  claim every spot in @spots { is_inside(@scale, spot) }
   claim @spots.all_distinct(spot => spot)
   claim is_one_herd(@spots)
 
@@ -95,13 +113,32 @@ pub fn Meadow.reach(self) -> Reach {
   Reach { count: @spots.size, lines: lines_among(@spots) }
 }
 
+// This seahorse has gone one step that way, and nothing else has changed.
+pub spec fn has_swum(before: Meadow, seahorse: Int, direction: Direction, after: Meadow) -> Bool {
+  after.scale == before.scale
+    and after.spots == before.spots.with_item_at(seahorse, after.spots[seahorse])
+    and is_step(before.spots[seahorse], direction, after.spots[seahorse])
+}
+
+pub spec fn obstacle_to(meadow: Meadow, seahorse: Int, direction: Direction) -> Obstacle? {
+  target = meadow.spots[seahorse].toward(direction)
+  if not is_inside(meadow.scale, target) { return :edge }
+  if meadow.spots.has(target) { return :seahorse }
+  if is_one_herd(meadow.spots.with_item_at(seahorse, target)) { none } else { :splits_herd }
+}
+
 // Moves one seahorse by one spot.
 pub fn Meadow.swim(edit self, seahorse: Int, direction: Direction) {
   require 0 <= seahorse < @spots.size
   claim if fails { self == old self }
-  claim if succeeds {
-    @spots == (old @spots).with_item_at(seahorse, @spots[seahorse])
-      and is_one_step_apart(old @spots[seahorse], @spots[seahorse])
+  claim if succeeds { has_swum(old self, seahorse, direction, self) }
+
+  // It's refused just when something is in the way, and the failure says what.
+  claim match obstacle_to(old self, seahorse, direction) {
+    some(:edge) => fails Obstacle.edge
+    some(:seahorse) => fails Obstacle.seahorse
+    some(:splits_herd) => fails Obstacle.splits_herd
+    none => succeeds
   }
 
   target = @spots[seahorse].toward(direction)

@@ -12,6 +12,27 @@ test "a swim changes who can reach whom" {
   expect meadow.reach().joins(2, 5)
 }
 
+test "each direction has its own words, and leads to its own spot" {
+  (typed, in_full, row, column) = each(
+    ("e", "east", 2, 6),
+    ("se", "southeast", 3, 5),
+    ("sw", "southwest", 3, 3),
+    ("w", "west", 2, 2),
+    ("nw", "northwest", 1, 3),
+    ("ne", "northeast", 1, 5),
+  )
+  direction = Direction.from_name(typed) else panic("it's a direction")
+  expect direction.in_full == in_full
+  expect Spot { row: 2, column: 4 }.toward(direction) == Spot { row, column }
+}
+
+// The claims take these numbers from the same table as the code.
+test "each size has its own herd, meadow and number of swims" {
+  expect Scale.all.map(
+    scale => (scale.seahorses, scale.rows, scale.spots_per_row, scale.swims_each)
+  ) == [(10, 4, 5, 2), (14, 5, 6, 2), (20, 5, 9, 3)]
+}
+
 test "a swim can't leave the meadow, land on a seahorse or split the herd" {
   var meadow = forked_meadow()
   expect meadow.swim(0, :nw) fails :edge
