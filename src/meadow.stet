@@ -1,5 +1,4 @@
 // Where the seahorses are, on a triangular grid, and so who can reach whom.
-import graph
 import random { Rng }
 import ./chain { Reach }
 
@@ -72,10 +71,12 @@ pub type Meadow { pub readonly scale: Scale, pub readonly spots: List<Spot> }
   claim @spots.size == @scale.seahorses
   claim every spot in @spots { is_inside(@scale, spot) }
   claim @spots.all_distinct(spot => spot)
-  claim is_one_herd(@spots)
+  claim not is_split(@spots)
 
 // Returns none unless the spots hold one whole herd.
 pub fn Meadow.of(scale: Scale, spots: [Spot]) -> Meadow? {
+  claim if result is some(meadow) { meadow.scale == scale and meadow.spots == spots }
+
   if spots.size != scale.seahorses or not spots.all(spot => scale.has(spot)) { return none }
   for at, spot in spots {
     if spots[..at].has(spot) { return none }
@@ -124,7 +125,7 @@ pub spec fn obstacle_to(meadow: Meadow, seahorse: Int, direction: Direction) -> 
   target = meadow.spots[seahorse].toward(direction)
   if not is_inside(meadow.scale, target) { return :edge }
   if meadow.spots.has(target) { return :seahorse }
-  if is_one_herd(meadow.spots.with_item_at(seahorse, target)) { none } else { :splits_herd }
+  if is_split(meadow.spots.with_item_at(seahorse, target)) { :splits_herd } else { none }
 }
 
 // Moves one seahorse by one spot.
@@ -178,7 +179,75 @@ spec fn has_lines_before(lines: [(Int, Int)], spots: [Spot], next_a: Int, next_b
   }
 }
 
+// Each seahorse has taken one of two sides. Neither side is empty, and no line crosses between
+// them.
+spec fn is_parting(spots: [Spot], sides: [Bool]) -> Bool {
+  sides.size == spots.size and sides.has(true) and sides.has(false) and is_uncrossed(spots, sides)
+}
+
+spec fn is_uncrossed(spots: [Spot], sides: [Bool]) -> Bool {
+  every a in 0..spots.size {
+    every b in 0..spots.size {
+      if is_one_step_apart(spots[a], spots[b]) { sides[a] == sides[b] }
+    }
+  }
+}
+
+spec fn is_split(spots: [Spot]) -> Bool {
+  any sides: List<Bool> { is_parting(spots, sides) }
+}
+
+// Spreads out from the first seahorse, to see whether that finds them all.
 fn is_one_herd(spots: [Spot]) -> Bool {
-  herd = graph.Graph.from_edges(spots.size, lines_among(spots)) else panic("a line joins two spots")
-  herd.connected_components().count == 1
+  require not spots.is_empty()
+  claim result == not is_split(spots)
+
+  var is_found = List.filled(spots.size, false), waiting: List<Int> = [0]
+  is_found[0] = true
+  while waiting.pop() is some(from) {
+    invariant is_found.size == spots.size and is_found[0]
+    invariant every at in waiting { 0 <= at < spots.size and is_found[at] }
+    invariant is_with_first(spots, is_found)
+    invariant every at in 0..spots.size {
+      if is_found[at] and not waiting.has(at) {
+        has_neighbors_before(spots, is_found, at, spots.size)
+      }
+    }
+
+    for to, spot in spots {
+      invariant is_found.size == spots.size and is_found[0] and is_found[from]
+      invariant every at in waiting { 0 <= at < spots.size and is_found[at] }
+      invariant is_with_first(spots, is_found)
+      invariant every at in 0..spots.size {
+        if is_found[at] and not waiting.has(at) {
+          has_neighbors_before(spots, is_found, at, if at == from { to } else { spots.size })
+        }
+      }
+
+      if not is_found[to] and spots[from].touches(spot) {
+        is_found[to] = true
+        waiting.push(to)
+      }
+    }
+  }
+
+  prove if is_found.has(false) { is_parting(spots, is_found) }
+  not is_found.has(false)
+}
+
+// No parting can separate a seahorse that has been found from the first one.
+spec fn is_with_first(spots: [Spot], is_found: [Bool]) -> Bool {
+  every sides: List<Bool> {
+    if is_parting(spots, sides) {
+      every at in 0..spots.size {
+        if is_found[at] { sides[at] == sides[0] }
+      }
+    }
+  }
+}
+
+spec fn has_neighbors_before(spots: [Spot], is_found: [Bool], from: Int, end: Int) -> Bool {
+  every to in 0..end {
+    if is_one_step_apart(spots[from], spots[to]) { is_found[to] }
+  }
 }

@@ -44,6 +44,15 @@ test "a swim can't leave the meadow, land on a seahorse or split the herd" {
   expect meadow.swim(5, :ne) fails :splits_herd
 }
 
+test "a meadow can't be made of a herd that's short, stacked, outside or split" {
+  spots = forked_meadow().spots
+  var moved = copy spots
+  (row, column) = each((0, 0), (2, 10), (2, 7), (3, 5))
+  moved[9] = Spot { row, column }
+  expect Meadow.of(:small, moved) is none
+  expect Meadow.of(:small, spots[..9]) is none
+}
+
 // A plain flood from the first seahorse.
 fn is_connected(reach: Reach) -> Bool {
   var found = Set.of([0])
