@@ -1,7 +1,7 @@
 // The turns before the chain, in which the two sides move seahorses. The opener goes first.
 import random { Rng }
 import ./duel { Level, Side }
-import ./meadow { Direction, Meadow, Scale }
+import ./meadow { Direction, Meadow, Scale, has_swum, obstacle_to }
 import ./verdict { pair_count }
 
 pub type Move = swim(Int, Direction) | pass
@@ -15,6 +15,7 @@ pub type Warmup {
   pub readonly turns_left: Size,
   pub readonly swimmers: List<Int> = [],
 }
+  claim @swimmers.all_distinct(seahorse => seahorse)
 
 pub fn Warmup.new(meadow: Meadow, opener: Side) -> Warmup {
   Warmup { meadow, opener, turns_left: 2 * meadow.scale.swims_each }
@@ -35,9 +36,23 @@ pub fn Warmup.turn(self) -> Side? {
   if @turns_left % 2 == 0 { @opener } else { @opener.other() }
 }
 
+pub spec fn is_allowed(warmup: Warmup, move: Move) -> Bool {
+  :swim(seahorse, direction) = move else return true
+  not warmup.swimmers.has(seahorse) and obstacle_to(warmup.meadow, seahorse, direction) is none
+}
+
 pub fn Warmup.make(edit self, move: Move) {
   require @turns_left > 0
   claim if fails { self == old self } else { @turns_left == old @turns_left - 1 }
+  claim @opener == old @opener
+  claim succeeds == is_allowed(old self, move)
+  claim if succeeds {
+    match move {
+      :swim(seahorse, direction) => has_swum(old @meadow, seahorse, direction, @meadow)
+        and @swimmers == old @swimmers + [seahorse]
+      :pass => @meadow == old @meadow and @swimmers == old @swimmers
+    }
+  }
 
   if move is :swim(seahorse, direction) {
     if @swimmers.has(seahorse) { fail AlreadySwam {} }
