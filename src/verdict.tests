@@ -1,4 +1,4 @@
-import random
+import random { Rng }
 import ./plain { can_force_win, legal_links, numbered_reach }
 
 fn expect_right_verdict(chain: Chain) {
@@ -56,4 +56,46 @@ test "the winning links are the model's, all along a random chain" (count: Count
       == links.filter(link => not can_force_win(reach, chain.order + [link]))
     chain.add(rng.choice(links) else break)
   }
+}
+
+// A verdict is proved to be right, so these need no model. They look for a position that has none.
+type LargeCount = Int where 15 <= it <= 20
+
+fn judge_along_a_chain(reach: Reach, edit rng: Rng) {
+  var chain = Chain(reach)
+  loop {
+    // `winning_links` judges each position that's one link further on.
+    expect (judge(chain) is :loses(_)) == winning_links(chain).is_empty()
+    chain.add(rng.choice(chain.choices()) else break)
+  }
+}
+
+test "there's a verdict for any lines among up to 20 seahorses, sparse or dense" (
+  count: LargeCount,
+  seed: u32,
+) {
+  var rng = random.new(seed), lines = List<(Int, Int)>()
+  for _ in 0..count / 2 + rng.below(3 * count) { lines.push((rng.below(count), rng.below(count))) }
+  judge_along_a_chain(Reach { count, lines }, edit rng)
+}
+
+// Each detour adds an even number of seahorses between two earlier ones, which makes odd loops
+// inside odd loops. Those are the hard case for a matching, and random lines seldom nest deeply.
+test "there's a verdict where odd loops nest, and tails hang from them" (
+  count: LargeCount,
+  seed: u32,
+) {
+  var rng = random.new(seed), lines = List<(Int, Int)>(), size = 1
+  while size < count {
+    added = min(1 + rng.below(4), count - size)
+    lines.push((rng.below(size), size))
+    for at in size + 1..size + added { lines.push((at - 1, at)) }
+    if added % 2 == 0 { lines.push((size + added - 1, rng.below(size))) }
+    size += added
+  }
+
+  var numbers = List.filled_by(count, at => at)
+  rng.shuffle(edit numbers)
+  renumbered = lines.map(((a, b)) => (numbers[a], numbers[b]))
+  judge_along_a_chain(Reach { count, lines: renumbered }, edit rng)
 }
