@@ -1,7 +1,7 @@
 // The chain as a game between the player and the computer.
 import random { Rng }
 import ./chain { Chain, Reach, is_legal }
-import ./pairing { Pairing, beats_mover, mover_wins, partner_answers }
+import ./pairing { Pairing, beats_mover, mover_wins, pairing_wins, partner_answers }
 import ./verdict { judge, winning_links }
 
 pub type Side = player | computer
@@ -30,7 +30,23 @@ spec fn was_followed(plan: Plan, order: [Int]) -> Bool {
   }
 }
 
-spec fn is_players_turn(opener: Side, size: Int) -> Bool { (size % 2 == 0) == (opener is :player) }
+// The plan's pairing was a winning one when it was taken up, and was only left on the computer's
+// turn, for another link than the partner.
+spec fn was_sound(plan: Plan, reach: Reach, order: [Int]) -> Bool {
+  plan.since <= order.size
+    and beats_mover(plan.pairing, reach, order[..plan.since])
+    and if plan.dropped_at is some(at) {
+      plan.since < at < order.size
+        and (at - plan.since) % 2 == 1
+        and plan.pairing.partner(order[at - 1]) != order[at]
+    }
+}
+
+spec fn is_live(plan: Plan?) -> Bool { plan is some(latest) and latest.dropped_at is none }
+
+pub spec fn is_players_turn(opener: Side, size: Int) -> Bool {
+  (size % 2 == 0) == (opener is :player)
+}
 
 pub spec fn starts_in_computers_favor(reach: Reach, opener: Side) -> Bool {
   mover_wins(reach, []) == (opener is :computer)
@@ -55,6 +71,7 @@ pub type Duel {
   claim if @plan is some(plan) {
     is_players_turn(@opener, plan.since) and was_followed(plan, @chain.order)
   }
+  claim if @plan is some(plan) { was_sound(plan, @chain.reach, @chain.order) }
   claim if @plan is some(plan) and plan.dropped_at is none {
     is_players_turn(@opener, @chain.order.size)
       and beats_mover(plan.pairing, @chain.reach, @chain.order)
@@ -62,6 +79,12 @@ pub type Duel {
   claim if @level is :perfect and starts_in_computers_favor(@chain.reach, @opener) {
     @plan is some(plan) and plan.dropped_at is none
   }
+  claim if @level is :perfect and @plan is not none { is_live(@plan) }
+  // At any level, the computer holds a pairing whenever the player is lost.
+  claim if is_players_turn(@opener, @chain.order.size)
+      and not mover_wins(@chain.reach, @chain.order) {
+        is_live(@plan)
+      }
 
 pub fn Duel.start(reach: Reach, opener: Side, level: Level, edit rng: Rng) -> Duel {
   claim result.chain.reach == reach and result.opener == opener and result.level == level
@@ -78,6 +101,8 @@ pub fn Duel.start(reach: Reach, opener: Side, level: Level, edit rng: Rng) -> Du
 
 // Whose link is at this position in the chain.
 pub fn Duel.side_at(self, position: Int) -> Side {
+  claim (result is :player) == is_players_turn(@opener, position)
+
   if position % 2 == 0 { @opener } else { @opener.other() }
 }
 
@@ -94,6 +119,9 @@ pub fn Duel.winner(self) -> Side? {
     result != :player
   }
 
+  // It never loses while it holds a pairing, and never wins without one to teach.
+  claim if result is some(side) { (side is :computer) == is_live(@plan) }
+
   if @chain.choices().is_empty() { @side_at(@chain.order.size).other() } else { none }
 }
 
@@ -104,11 +132,30 @@ pub fn Duel.play(edit self, link: Int, edit rng: Rng) {
   claim @chain.order.size <= old @chain.order.size + 2
   claim @chain.reach == old @chain.reach and @opener == old @opener and @level == old @level
 
+  // At full strength it takes any win that the player gives away, and keeps it.
+  claim if @level is :perfect and mover_wins(@chain.reach, old @chain.order + [link]) {
+    is_live(@plan)
+  }
+
+  claim if @level is :perfect and is_live(old @plan) { @plan == old @plan }
+
+  // A plan is only forgotten for one that's taken up now.
+  claim if old @plan is some(earlier) {
+    @plan is some(latest)
+      and (latest.since == @chain.order.size
+        or (latest.since == earlier.since and latest.pairing == earlier.pairing))
+  }
+
   spec before = @chain.order
   @chain.add(link)
   if edit @plan is some(plan) and plan.dropped_at is none {
     proof partner_answers(plan.pairing, @chain.reach, before, link)
     if slip(@chain, @level, edit rng) is some(mistake) {
+      // The partner would have won and the mistake loses, so they differ.
+      proof if plan.pairing.partner(link) is some(answer) {
+        pairing_wins(plan.pairing, @chain.reach, @chain.order + [answer])
+      }
+
       plan.dropped_at = @chain.order.size
       @chain.add(mistake)
     } else {
@@ -133,9 +180,16 @@ fn answer_afresh(edit chain: Chain, level: Level, edit rng: Rng) -> Plan? {
   }
 
   claim if level is :perfect and mover_wins(chain.reach, old chain.order) { result is not none }
+  claim if result is none and chain.order != old chain.order {
+    mover_wins(chain.reach, chain.order)
+  }
 
   :wins(link, pairing) = judge(chain) else {
-    if trickiest_link(chain, edit rng) is some(best_hope) { chain.add(best_hope) }
+    if trickiest_link(chain, edit rng) is some(best_hope) {
+      chain.add(best_hope)
+      proof pigeonhole_in_range(chain.order, seahorse => seahorse, 0, chain.reach.count)
+    }
+
     return none
   }
 
@@ -151,6 +205,7 @@ fn answer_afresh(edit chain: Chain, level: Level, edit rng: Rng) -> Plan? {
 // Now and then, below full strength, picks a link that loses.
 fn slip(chain: Chain, level: Level, edit rng: Rng) -> Int? {
   claim if level is :perfect { result is none }
+  claim if result is some(link) { mover_wins(chain.reach, chain.order + [link]) }
 
   if rng.below(100) >= level.slips_in_100 { return none }
   winning = winning_links(chain)
