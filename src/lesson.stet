@@ -1,10 +1,10 @@
 // What the computer explains after a game.
 import ./chain { Chain }
-import ./duel { Duel, Plan }
+import ./duel { Duel, Plan, Side, is_players_turn }
 import ./meadow { Meadow }
-import ./pairing { Pairing }
+import ./pairing { Pairing, beats_mover, mover_wins }
 import ./picture { alternatives, name, names }
-import ./verdict { judge, winning_links }
+import ./verdict { are_winning_links, judge, winning_links }
 
 const principle = """
   The trick is a maximum matching: as many separate pairs as the lines allow.
@@ -50,16 +50,39 @@ fn computers_pairing(meadow: Meadow, duel: Duel, plan: Plan) -> Text {
 
 // The computer never had a plan, so this shows the first pairing that would have beaten it.
 fn players_pairing(meadow: Meadow, duel: Duel) -> Text {
-  for size in 0..=duel.chain.order.size {
+  (start, pairing) = first_chance(duel) else panic("the computer has a plan whenever it wins")
+  moment = start.order.last().map(end => "after {name(end)}") else "from the start"
+  heading = "I never followed a winning pairing. You could have used this one {moment}:"
+  "{heading}\n{exhibit(meadow, start, pairing)}"
+}
+
+// When the chain had this many seahorses, it was the computer's turn and the player could win.
+spec fn was_computer_lost(duel: Duel, size: Int) -> Bool {
+  not is_players_turn(duel.opener, size)
+    and not mover_wins(duel.chain.reach, duel.chain.order[..size])
+}
+
+// The chain as it was when a pairing would first have won it for the player, and that pairing.
+fn first_chance(duel: Duel) -> (Chain, Pairing)? {
+  claim if result is some((start, pairing)) {
+    start.reach == duel.chain.reach
+      and start.order.is_prefix_of(duel.chain.order)
+      and not is_players_turn(duel.opener, start.order.size)
+      and beats_mover(pairing, start.reach, start.order)
+      and every size in 0..start.order.size { not was_computer_lost(duel, size) }
+  }
+
+  // So there's always a pairing to teach.
+  claim if duel.winner() is not none and duel.plan is none { result is not none }
+
+  for size in 0..duel.chain.order.size + 1 {
     start = duel.chain.as_it_was(size)
     if duel.side_at(size) is :computer and judge(start) is :loses(pairing) {
-      moment = start.order.last().map(end => "after {name(end)}") else "from the start"
-      heading = "I never followed a winning pairing. You could have used this one {moment}:"
-      return "{heading}\n{exhibit(meadow, start, pairing)}"
+      return (start, pairing)
     }
   }
 
-  panic("the computer has a plan whenever it wins")
+  none
 }
 
 fn exhibit(meadow: Meadow, chain: Chain, pairing: Pairing) -> Text {
@@ -87,21 +110,51 @@ fn exhibit(meadow: Meadow, chain: Chain, pairing: Pairing) -> Text {
   "\n{picture.of_chain(meadow, chain, pairs)}\n\nPairs: {listed}\n{remark}"
 }
 
-// Each link that gave away a forced win.
 fn turning_points(duel: Duel) -> Text {
-  var lines = List<Text>()
-  for at, link in duel.chain.order {
-    winning = winning_links(duel.chain.as_it_was(at))
-    if winning.is_empty() or winning.has(link) { continue }
-    who = match duel.side_at(at) {
-      :player => "You"
-      :computer => "I"
-    }
-
-    lines.push(
-      "{who} slipped at link {at + 1}, with {name(link)}. The way to win was {alternatives(winning)}."
-    )
-  }
+  lines = slips(duel).map(slip => {
+    "{subject(slip.side)} slipped at link {slip.at + 1}, with {name(duel.chain.order[slip.at])}."
+      + " The way to win was {alternatives(slip.winning)}."
+  })
 
   if lines.is_empty() { "Nobody slipped: the swims decided this chain." } else { lines.join("\n") }
+}
+
+table subject(side: Side) -> Str {
+  :player   => "You"
+  :computer => "I"
+}
+
+// The link at this position gave away a forced win, which any of `winning` would have kept.
+data Slip { at: Int, side: Side, winning: List<Int> }
+
+// Its maker could force a win before it, and the other side could after it.
+spec fn is_slip(chain: Chain, at: Int) -> Bool {
+  mover_wins(chain.reach, chain.order[..at]) and mover_wins(chain.reach, chain.order[..at + 1])
+}
+
+spec fn is_fair_blame(duel: Duel, slip: Slip) -> Bool {
+  0 <= slip.at < duel.chain.order.size
+    and is_slip(duel.chain, slip.at)
+    and (slip.side is :player) == is_players_turn(duel.opener, slip.at)
+    and are_winning_links(duel.chain.reach, duel.chain.order[..slip.at], slip.winning)
+}
+
+fn slips(duel: Duel) -> List<Slip> {
+  claim every slip in result { is_fair_blame(duel, slip) }
+  claim every at in 0..duel.chain.order.size {
+    if is_slip(duel.chain, at) { result.any(slip => slip.at == at) }
+  }
+
+  var found = List<Slip>()
+  for at, link in duel.chain.order {
+    invariant every earlier in 0..at {
+      if is_slip(duel.chain, earlier) { found.any(slip => slip.at == earlier) }
+    }
+
+    winning = winning_links(duel.chain.as_it_was(at))
+    if winning.is_empty() or winning.has(link) { continue }
+    found.push(Slip { at, side: duel.side_at(at), winning })
+  }
+
+  found
 }

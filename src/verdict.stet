@@ -27,15 +27,15 @@ pub fn judge(chain: Chain) -> Verdict {
   panic("a maximum matching always gives one side a winning pairing")
 }
 
-// Every link with which the mover can force a win.
-pub fn winning_links(chain: Chain) -> List<Int> {
-  claim every link in 0..chain.reach.count {
-    result.has(link)
-      == (is_legal(chain.reach, chain.order, link)
-        and not mover_wins(chain.reach, chain.order + [link]))
+// Every link with which the mover can force a win, and no other.
+pub spec fn are_winning_links(reach: Reach, order: [Int], links: [Int]) -> Bool {
+  (every link in links { is_legal(reach, order, link) }) and every link in 0..reach.count {
+    links.has(link) == (is_legal(reach, order, link) and not mover_wins(reach, order + [link]))
   }
+}
 
-  claim every link in result { is_legal(chain.reach, chain.order, link) }
+pub fn winning_links(chain: Chain) -> List<Int> {
+  claim are_winning_links(chain.reach, chain.order, result)
 
   var links = List<Int>()
   for link in 0..chain.reach.count {
