@@ -1,10 +1,23 @@
-import random
+import random { Rng }
 import ./meadow { Direction, Scale }
+import ./reader { letter, lines_seen }
 import ./samples { forked_meadow }
 
 test "letters name the herd's seahorses, and nothing else does" {
   expect seahorse_named("a", 10) == 0 and seahorse_named("J", 10) == 9
   expect seahorse_named(each("K", "", "AB", "é", "1"), 10) is none
+}
+
+test "every seahorse of the largest herd is named, and read back" {
+  expect names(List.filled_by(20, at => at), "") == "ABCDEFGHIJKLMNOPQRST"
+  seahorse = each(0..20)
+  expect seahorse_named(letter(seahorse), 20) == seahorse
+}
+
+test alternatives {
+  [19]           => "T"
+  [0, 14]        => "A or O"
+  [1, 2, 15, 16] => "B, C, P or Q"
 }
 
 const forked_picture = `
@@ -42,37 +55,60 @@ test "a chain shows its links and its end, and drops the lines that are out of p
   expect of_chain(forked_meadow(), chain) == chain_picture
 }
 
-// Follows the strokes from each letter, as a player's eye would.
-fn lines_seen(picture: Str) -> List<(Int, Int)> {
-  rows = picture.lines().map(line => line.pad_end(80))
-  var lines = List<(Int, Int)>()
-  for y, row in rows {
-    for x, from in row.bytes {
-      if not from.is_letter() { continue }
-      var ends = List<u8>()
-      if row[x + 2..x + 5] == "---" { ends.push(row[x + 6]) }
-      if y + 1 < rows.size and rows[y + 1][x + 1] == '\\' { ends.push(rows[y + 3][x + 3]) }
-      if y + 1 < rows.size and rows[y + 1][x - 1] == '/' { ends.push(rows[y + 3][x - 3]) }
-      for to in ends {
-        lines.push((Int(min(from, to) - 'A'), Int(max(from, to) - 'A')))
-      }
-    }
-  }
+type Swims = List<(u8, Direction)>
 
-  lines.sorted()
-}
-
-test "the lines in the picture are just those of reach" (
-  scale: Scale,
-  seed: u32,
-  swims: List<(u8, Direction)>,
-) {
-  var rng = random.new(seed)
+fn meadow_after(scale: Scale, swims: Swims, edit rng: Rng) -> Meadow {
   var meadow = Meadow.scatter(scale, edit rng)
   for (number, direction) in swims {
     meadow.swim(Int(number) % scale.seahorses, direction) catch _ { continue }
   }
 
+  meadow
+}
+
+test "the lines in the picture are just those of reach" (scale: Scale, seed: u32, swims: Swims) {
+  var rng = random.new(seed)
+  meadow = meadow_after(scale, swims, edit rng)
   expect lines_seen(of_meadow(meadow)) == meadow.reach().lines.sorted()
   expect lines_seen(of_chain(meadow, Chain(meadow.reach()))) == meadow.reach().lines.sorted()
+}
+
+test "each seahorse and each free spot is drawn in its place, with north at the top" (
+  scale: Scale,
+  seed: u32,
+  swims: Swims,
+) {
+  var rng = random.new(seed)
+  meadow = meadow_after(scale, swims, edit rng)
+  picture = of_meadow(meadow)
+  rows = picture.lines()
+  for seahorse, spot in meadow.spots {
+    expect rows[3 * spot.row][4 + 3 * spot.column] == u8(Int('A') + seahorse)
+  }
+
+  expect picture.count(".") == scale.rows * scale.spots_per_row - scale.seahorses
+}
+
+test "all along a chain, the picture shows its links, its end and the lines that are left" (
+  scale: Scale,
+  seed: u32,
+  swims: Swims,
+) {
+  var rng = random.new(seed), links = List<(Int, Int)>()
+  meadow = meadow_after(scale, swims, edit rng)
+  var chain = Chain(meadow.reach())
+  while rng.choice(chain.choices()) is some(link) {
+    behind = copy chain.order
+    if behind.last() is some(end) { links.push((min(end, link), max(end, link))) }
+    chain.add(link)
+    picture = of_chain(meadow, chain)
+    expect lines_seen(picture)
+      == chain.reach.lines.filter(((a, b)) => not behind.has(a) and not behind.has(b)).sorted()
+    expect lines_seen(picture, "***") == links.sorted()
+    expect picture.count("[") == 1 and picture.contains("[{letter(link)}]")
+    for seahorse in 0..scale.seahorses {
+      expect picture.contains(letter(seahorse)) == not behind.has(seahorse)
+      expect picture.contains(letter(seahorse).lower_ascii()) == behind.has(seahorse)
+    }
+  }
 }
