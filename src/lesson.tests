@@ -1,7 +1,8 @@
 import random
 import ./duel { Level, Side }
 import ./meadow { Scale }
-import ./plain { can_force_win }
+import ./plain { can_force_win, links_that_win }
+import ./reader { letter, line_after, lines_seen, number, picture_in, seahorses_in }
 import ./samples { forked_meadow }
 
 fn lesson_after(links: [Int]) -> Text {
@@ -83,4 +84,119 @@ test "after any game, the pairs shown are a maximum matching, and the slips are 
     expect pairs.contains("{link[..1]}#{answer[..1]}")
       or pairs.contains("{answer[..1]}#{link[..1]}")
   }
+}
+
+// A game at any size, in which the player now and then plays at random, and otherwise to win.
+fn finished_game(scale: Scale, opener: Side, level: Level, seed: u32) -> (Meadow, Duel) {
+  var rng = random.new(seed)
+  meadow = Meadow.scatter(scale, edit rng)
+  var duel = Duel.start(meadow.reach(), opener, level, edit rng)
+  while rng.choice(duel.chain.choices()) is some(any_link) {
+    best = rng.choice(links_that_win(duel.chain.reach, duel.chain.order)) else any_link
+    duel.play(if rng.below(4) == 0 { any_link } else { best }, edit rng)
+  }
+
+  (meadow, duel)
+}
+
+test "each slip is put down to the side that made it, with the links that would have won" (
+  scale: Scale,
+  opener: Side,
+  level: Level,
+  seed: u32,
+) {
+  (meadow, duel) = finished_game(scale, opener, level, seed)
+  lesson = teach(meadow, duel)
+  var slip_count = 0
+  for at, link in duel.chain.order {
+    winning = links_that_win(duel.chain.reach, duel.chain.order[..at])
+    if winning.is_empty() or winning.has(link) { continue }
+    slip_count += 1
+    who = if (at % 2 == 0) == (opener is :player) { "You" } else { "I" }
+    start = "{who} slipped at link {at + 1}, with {letter(link)}. The way to win was "
+    expect line_after(lesson, start).map(rest => seahorses_in(rest)) == some(winning)
+  }
+
+  expect lesson.count("slipped at link") == slip_count
+  expect lesson.contains("Nobody slipped") == (slip_count == 0)
+}
+
+// How much of the chain there was at the moment that the lesson's first line names.
+fn size_shown(lesson: Str, order: [Int]) -> Int {
+  end = line_after(lesson, "I linked ")
+    else line_after(
+      lesson,
+      "I never followed a winning pairing. You could have used this one after ",
+    )
+    else return 0
+  (order.find(number(end[0])) else panic("it's in the chain")) + 1
+}
+
+fn pairs_listed(lesson: Str) -> List<(Int, Int)> {
+  listed = line_after(lesson, "Pairs: ") else panic("it lists them")
+  if listed == "none" { return [] }
+  listed.words().map(pair => (number(pair[0]), number(pair[2])))
+}
+
+test "the pairs that are listed and drawn are a maximum matching, and win for the side named" (
+  scale: Scale,
+  opener: Side,
+  level: Level,
+  seed: u32,
+) {
+  (meadow, duel) = finished_game(scale, opener, level, seed)
+  lesson = teach(meadow, duel)
+  reach = meadow.reach()
+  used = duel.chain.order[..size_shown(lesson, duel.chain.order)]
+  is_computers_turn = (used.size % 2 == 0) == (opener is :computer)
+  expect lesson.contains("You could have used") == is_computers_turn
+  expect lesson.contains("You could have used") == (duel.plan is none)
+  expect not can_force_win(reach, used)
+
+  pairs = pairs_listed(lesson)
+  lines = reach.lines.filter(((a, b)) => not used.has(a) and not used.has(b))
+  expect pairs.all(pair => lines.has(pair)) and pairs.size == most_pairs(lines)
+  expect lines_seen(picture_in(lesson), "###") == pairs
+
+  // Each seahorse is used, paired or left out, and only one of those.
+  left_out = seahorses_in(line_after(lesson, "Left out: ") else "")
+  expect (used + left_out + pairs.flat_map(((a, b)) => [a, b])).sorted()
+    == List.filled_by(reach.count, at => at)
+  expect lesson.contains("Nobody was left out") == left_out.is_empty()
+
+  // A maximum matching can spare the end, since counting it would allow no more pairs.
+  if used.size > 0 {
+    behind = used[..used.size - 1]
+    with_end = reach.lines.filter(((a, b)) => not behind.has(a) and not behind.has(b))
+    expect most_pairs(with_end) == pairs.size
+  }
+}
+
+test "the computer's answers are told as they were played, until it strays from the pairs listed" (
+  scale: Scale,
+  opener: Side,
+  level: Level,
+  seed: u32,
+) {
+  (meadow, duel) = finished_game(scale, opener, level, seed)
+  lesson = teach(meadow, duel)
+  if lesson.contains("You could have used") { return }
+  order = duel.chain.order
+  pairs = pairs_listed(lesson)
+  var story = List<Text>(), has_strayed = false
+  for at in size_shown(lesson, order)..order.size by 2 {
+    (link, answer) = (order[at], order[at + 1])
+    has_strayed = not pairs.has((min(link, answer), max(link, answer)))
+    if has_strayed {
+      story.push("You linked {letter(link)}, and I strayed from my pairing to {letter(answer)}.")
+      break
+    }
+
+    story.push("You linked {letter(link)}, so I linked its partner {letter(answer)}.")
+  }
+
+  if not has_strayed { story.push("That left you nobody within reach.") }
+  told = lesson.lines().filter(line => line.starts_with("You linked") or line.starts_with("That"))
+  expect told.join("\n") == story.join("\n")
+  expect has_strayed == (duel.winner() == :player)
 }

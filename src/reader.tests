@@ -24,3 +24,22 @@ pub fn lines_seen(picture: Str, marks: Str = `-\/`) -> List<(Int, Int)> {
 
   lines.sorted()
 }
+
+// The seahorses that a sentence names, in order. The word "I" counts, so cut that off first.
+pub fn seahorses_in(text: Str) -> List<Int> {
+  text.words().filter_map(word => {
+    bare = word.trim_chars(ascii_set(",.:"))
+    if bare.size == 1 and bare[0] is 'A'..='Z' { some(number(bare[0])) } else { none }
+  })
+}
+
+// The rest of the first line that starts with these words.
+pub fn line_after(text: Str, start: Str) -> Text? {
+  line = try text.lines().first_where(line => line.starts_with(start))
+  line[start.size..]
+}
+
+// Only a picture's lines are indented this far.
+pub fn picture_in(text: Str) -> Text {
+  text.lines().filter(line => line.starts_with("   ")).join("\n")
+}
