@@ -36,14 +36,14 @@ fn Spot.touches(self, other: Spot) -> Bool {
 }
 
 // By Pythagoras: a column is half a step wide, and a row is √3 / 2 steps high.
-pub spec fn is_one_step_apart(a: Spot, b: Spot) -> Bool {
+spec fn is_one_step_apart(a: Spot, b: Spot) -> Bool {
   rows = a.row - b.row
   columns = a.column - b.column
   3 * rows * rows + columns * columns == 4
 }
 
 // By the compass, and not by Direction's columns. Rows count southward, and columns eastward.
-pub spec fn is_step(from: Spot, direction: Direction, to: Spot) -> Bool {
+spec fn is_step(from: Spot, direction: Direction, to: Spot) -> Bool {
   is_one_step_apart(from, to)
     and (to.row < from.row) == (direction is :nw | :ne)
     and (to.row > from.row) == (direction is :sw | :se)
@@ -51,7 +51,7 @@ pub spec fn is_step(from: Spot, direction: Direction, to: Spot) -> Bool {
 }
 
 // The spots of a row are two columns apart, and every other row starts one column in.
-pub spec fn is_inside(scale: Scale, spot: Spot) -> Bool {
+spec fn is_inside(scale: Scale, spot: Spot) -> Bool {
   from_first = spot.column - spot.row % 2
   0 <= spot.row < scale.rows and from_first % 2 == 0 and 0 <= from_first / 2 < scale.spots_per_row
 }
@@ -103,13 +103,17 @@ pub fn Meadow.scatter(scale: Scale, edit rng: Rng) -> Meadow {
   Meadow.of(scale, spots) else panic("each newcomer takes a free spot beside the herd")
 }
 
-pub fn Meadow.reach(self) -> Reach {
-  claim result.count == @spots.size
-  claim every a in 0..@spots.size {
-    every b in 0..@spots.size {
-      result.joins(a, b) == is_one_step_apart(@spots[a], @spots[b])
+// Two seahorses are within reach just when they're one step apart.
+pub spec fn is_reach_of(meadow: Meadow, reach: Reach) -> Bool {
+  reach.count == meadow.spots.size and every a in 0..meadow.spots.size {
+    every b in 0..meadow.spots.size {
+      reach.joins(a, b) == is_one_step_apart(meadow.spots[a], meadow.spots[b])
     }
   }
+}
+
+pub fn Meadow.reach(self) -> Reach {
+  claim is_reach_of(self, result)
 
   Reach { count: @spots.size, lines: lines_among(@spots) }
 }

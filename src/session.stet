@@ -1,9 +1,10 @@
 // One game as a conversation: a line comes in, and lines to print go out. It uses no ports.
 import random { Rng }
+import ./chain { is_legal }
 import ./command { parse_command, parse_consent }
 import ./duel { Duel, Level, Side, favored_side }
 import ./lesson
-import ./meadow { Meadow, Obstacle }
+import ./meadow { Meadow, Obstacle, is_reach_of }
 import ./picture { alternatives, name, names }
 import ./verdict { winning_links }
 import ./warmup { AlreadySwam, Move, Warmup }
@@ -28,8 +29,34 @@ const commands = """
 type Phase = swimming(Warmup) | linking(Duel) | offering_lesson(Duel) | finished
 
 pub type Session { meadow: Meadow, level: Level, rng: Rng, phase: Phase, unsent: List<Text> = [] }
+  // The game that's played is on the meadow that's shown, and at the level that was chosen.
+  claim match @phase {
+    :swimming(warmup) => warmup.meadow == @meadow and warmup.turn() == :player
+    :linking(duel) => is_played_in(duel, @meadow, @level) and not is_over(duel)
+    :offering_lesson(duel) => is_played_in(duel, @meadow, @level) and is_over(duel)
+    :finished => true
+  }
+  claim every method { @level == old @level }
+
+spec fn is_played_in(duel: Duel, meadow: Meadow, level: Level) -> Bool {
+  is_reach_of(meadow, duel.chain.reach) and duel.level == level
+}
+
+spec fn is_over(duel: Duel) -> Bool {
+  every link in 0..duel.chain.reach.count { not is_legal(duel.chain.reach, duel.chain.order, link) }
+}
+
+// The chain so far, once it has started.
+spec fn order_in(phase: Phase) -> [Int] {
+  match phase {
+    :linking(duel) | :offering_lesson(duel) => duel.chain.order
+    :swimming(_) | :finished => []
+  }
+}
 
 pub fn Session.start(warmup: Warmup, level: Level, rng: Rng) -> Session {
+  claim result.level == level
+
   var session = Session { meadow: warmup.meadow, level, rng, phase: :finished }
   session.say("{rules}\nType help for the commands.")
   session.continue_swims(warmup)
@@ -42,6 +69,16 @@ pub fn Session.is_finished(self) -> Bool { @phase is :finished }
 pub fn Session.take_output(edit self) -> List<Text> { replace(edit @unsent, []) }
 
 pub fn Session.hear(edit self, line: Str) {
+  // A legal link is always taken, and any other leaves the game as it was.
+  claim if old @phase is :linking(duel)
+      and parse_command(line, old @meadow.spots.size) is :link(link) {
+    if is_legal(duel.chain.reach, duel.chain.order, link) {
+      (duel.chain.order + [link]).is_prefix_of(order_in(@phase))
+    } else {
+      @phase == old @phase
+    }
+  }
+
   command = parse_command(line, @meadow.spots.size)
   match (command, copy @phase) {
     (_, :finished) => {}
@@ -96,24 +133,28 @@ fn Session.continue_swims(edit self, take warmup: Warmup) {
     @say("I {describe(move)}.")
   }
 
+  if warmup.turn() is none { return @start_chain(warmup.meadow, warmup.opener) }
   @meadow = warmup.meadow
-  if warmup.turn() is none { return @start_chain(warmup.opener) }
   @phase = :swimming(warmup)
   @look()
 }
 
-fn Session.start_chain(edit self, opener: Side) {
-  @say(match favored_side(@meadow.reach(), opener) {
+fn Session.start_chain(edit self, meadow: Meadow, opener: Side) {
+  @say(match favored_side(meadow.reach(), opener) {
     :player => "The swims are over. The chain starts in your favor, if you can keep it so."
     :computer => "The swims are over. The chain starts in my favor."
   })
 
-  duel = Duel.start(@meadow.reach(), opener, @level, edit @rng)
+  duel = Duel.start(meadow.reach(), opener, @level, edit @rng)
   if duel.chain.order.first() is some(first) { @say("I open with {name(first)}.") }
-  @continue_chain(duel)
+  @meadow = meadow
+  @phase = phase_of(duel)
+  @look()
 }
 
 fn Session.link(edit self, take duel: Duel, seahorse: Int) {
+  proved require is_played_in(duel, @meadow, @level)
+
   if not duel.chain.can_add(seahorse) {
     reason = if duel.chain.is_free(seahorse) { "out of reach" } else { "already in the chain" }
     return @say_and_ask("{name(seahorse)} is {reason}.")
@@ -123,12 +164,12 @@ fn Session.link(edit self, take duel: Duel, seahorse: Int) {
   duel.play(seahorse, edit @rng)
   @say("You link {name(seahorse)}.")
   if duel.chain.order.get(answer_at) is some(answer) { @say("I link {name(answer)}.") }
-  @continue_chain(duel)
+  @phase = phase_of(duel)
+  @look()
 }
 
-fn Session.continue_chain(edit self, duel: Duel) {
-  @phase = if duel.winner() is none { :linking(duel) } else { :offering_lesson(duel) }
-  @look()
+fn phase_of(duel: Duel) -> Phase {
+  if duel.winner() is none { :linking(duel) } else { :offering_lesson(duel) }
 }
 
 fn Session.offer_lesson(edit self, duel: Duel, answer: Str) {

@@ -16,7 +16,7 @@ fn Session.reply(edit self, line: Str) -> Text {
 // The player opens the chain in the sample meadow, with no swims.
 fn forked_chain() -> Session {
   var session = player_first()
-  session.start_chain(:player)
+  session.start_chain(forked_meadow(), :player)
   _ = session.take_output()
   session
 }
