@@ -39,7 +39,7 @@ pub fn line_after(text: Str, start: Str) -> Text? {
   line[start.size..]
 }
 
-// Only a picture's lines are indented this far.
+// Only a picture's lines are indented this far. It has blank ones where no line is left in play.
 pub fn picture_in(text: Str) -> Text {
-  text.lines().filter(line => line.starts_with("   ")).join("\n")
+  text.lines().filter(line => line.is_empty() or line.starts_with("   ")).join("\n")
 }

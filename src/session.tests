@@ -1,5 +1,7 @@
 import random
-import ./plain { can_force_win }
+import ./meadow { Scale, Spot }
+import ./plain { can_force_win, legal_links, links_that_win }
+import ./reader { letter, line_after, lines_seen, number, picture_in, seahorses_in }
 import ./samples { forked_meadow }
 
 fn player_first() -> Session {
@@ -104,4 +106,143 @@ test "the lesson is given only to a player who asks for it" {
   expect session.reply("a") == "Curious about the pairing behind it? Type yes or no."
   expect session.reply(answer).contains("Pairs:") == is_taught
   expect session.is_finished()
+}
+
+// As a player would read the picture, with north at the top.
+table Compass | word: Str   | rows: Int | columns: Int {
+  e           | "east"      | 0         | 2
+  se          | "southeast" | 1         | 1
+  sw          | "southwest" | 1         | -1
+  w           | "west"      | 0         | -2
+  nw          | "northwest" | -1        | -1
+  ne          | "northeast" | -1        | 1
+}
+
+// Reads words such as "B northeast."
+fn swim_told(words: Str) -> (Int, Compass) {
+  way = Compass.all.first_where(way => words[2..] == "{way.word}.") else panic("it's a direction")
+  (number(words[0]), way)
+}
+
+// All that a player knows of the swims, from the first picture and the words since.
+type Onlooker { scale: Scale, spots: List<Spot>, resting: List<Int> = [], turns: List<Side> = [] }
+
+fn Onlooker.listen(edit self, said: Str) {
+  for line in said.lines() {
+    (who, some(rest)) = line.cut(' ') else continue
+    if not (who == "I" or who == "You") { continue }
+    if rest == "pass." or rest.starts_with("swim ") {
+      @turns.push(if who == "I" { :computer } else { :player })
+    }
+
+    (seahorse, way) = swim_told(rest.strip_prefix("swim ") else continue)
+    from = @spots[seahorse]
+    @spots[seahorse] = Spot { row: from.row + way.rows, column: from.column + way.columns }
+    @resting.push(seahorse)
+  }
+}
+
+fn Onlooker.meadow(self) -> Meadow {
+  Meadow.of(@scale, @spots) else panic("the swims that were told leave one whole herd")
+}
+
+// Asks for a hint, checks who it says is ahead, and returns the swim that it suggests, if any.
+fn Session.checked_swim_hint(edit self, meadow: Meadow, opener: Side) -> (Int, Compass)? {
+  hint = @reply("hint")
+  expect hint.starts_with(match opener {
+    :player => "You open, so you want a herd that can't all be paired up"
+    :computer => "I open, so you want a herd that can all be paired up"
+  })
+
+  ahead = if can_force_win(meadow.reach(), []) == (opener is :player) { "you" } else { "me" }
+  advice = line_after(hint, "As it stands, the meadow favors {ahead}. You might ")
+  expect advice is not none
+  advice?.strip_prefix("swim ").map(words => swim_told(words))
+}
+
+test "the swims are made just as they're told, and each hint and verdict is the model's" (
+  scale: Scale,
+  opener: Side,
+  level: Level,
+  seed: u32,
+) {
+  var rng = random.new(seed)
+  warmup = Warmup.deal(scale, opener, edit rng)
+  var session = Session.start(warmup, level, rng)
+  var seen = Onlooker { scale, spots: warmup.meadow.spots }
+  var said = session.take_output().join("\n")
+  for left in reverse 1..=scale.swims_each {
+    seen.listen(said)
+    expect said.contains(picture.of_meadow(seen.meadow()))
+    prompt = line_after(said, "Your swim ({left} left).") else panic("it's the player's swim")
+    expect seahorses_in(prompt) == seen.resting.sorted()
+    if session.checked_swim_hint(seen.meadow(), opener) is some((seahorse, way))
+        and rng.below(3) > 0 {
+      said = session.reply("{letter(seahorse)} {way.name}")
+      expect said.starts_with("You swim {letter(seahorse)} {way.word}.\n")
+    } else {
+      said = session.reply("pass")
+      expect said.starts_with("You pass.\n")
+    }
+  }
+
+  seen.listen(said)
+  expect session.meadow == seen.meadow()
+  expect seen.turns.size == 2 * scale.swims_each and seen.turns[0] == opener
+  expect seen.turns.chunks_by(side => side).size == seen.turns.size
+  is_players = can_force_win(seen.meadow().reach(), []) == (opener is :player)
+  expect said.contains("starts in your favor") == is_players
+  expect said.contains("starts in my favor") == not is_players
+  expect said.contains("I open with") == (opener is :computer)
+}
+
+// The player in these games knows the chain only from what's said.
+test "every prompt, hint, refusal and result of a chain is the model's" (
+  scale: Scale,
+  opener: Side,
+  level: Level,
+  seed: u32,
+) {
+  var rng = random.new(seed), order = List<Int>()
+  meadow = Meadow.scatter(scale, edit rng)
+  reach = meadow.reach()
+  var session = Session { meadow, level, rng, phase: :finished }
+  session.start_chain(meadow, opener)
+  var said = session.take_output().join("\n")
+  loop {
+    if (line_after(said, "I open with ") else line_after(said, "I link ")) is some(answer) {
+      expect legal_links(reach, order).has(number(answer[0]))
+      order.push(number(answer[0]))
+    }
+
+    expect (line_after(said, "Chain: ") else "") == order.map(link => letter(link)).join("-")
+    expect lines_seen(picture_in(said), "***").size == max(order.size - 1, 0)
+    legal = legal_links(reach, order)
+    if legal.is_empty() { break }
+    prompt = if order.is_empty() {
+      "Open the chain with any seahorse."
+    } else {
+      "Your link. Within reach: {legal.map(link => letter(link)).join(" ")}"
+    }
+
+    expect said.ends_with("\n{prompt}") and not said.contains("win!")
+    winning = links_that_win(reach, order)
+    hint = session.reply("hint")
+    expect seahorses_in(line_after(hint, "You can force a win with ") else "") == winning
+    expect hint.starts_with("Whatever you link, I can force a win.") == winning.is_empty()
+    for link in 0..reach.count {
+      if legal.has(link) { continue }
+      reason = if order.has(link) { "already in the chain" } else { "out of reach" }
+      expect session.reply(letter(link)) == "{letter(link)} is {reason}.\n{prompt}"
+    }
+
+    link = legal[rng.below(legal.size)]
+    order.push(link)
+    said = session.reply(letter(link))
+    expect said.starts_with("You link {letter(link)}.\n")
+  }
+
+  is_player_stuck = (order.size % 2 == 0) == (opener is :player)
+  expect said.contains("You cannot extend the chain. I win!") == is_player_stuck
+  expect said.contains("I cannot extend the chain. You win!") == not is_player_stuck
 }
