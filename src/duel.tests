@@ -1,4 +1,4 @@
-import ./plain { can_force_win, legal_links }
+import ./plain { can_force_win, legal_links, links_that_win }
 
 type Count = Int where 1 <= it <= 10
 
@@ -76,4 +76,26 @@ test "in a lost chain, it leaves the player a way to go wrong" (seed: u32) {
   var rng = random.new(seed)
   row = Reach { count: 4, lines: [(0, 1), (1, 2), (2, 3)] }
   expect Duel.start(row, :computer, :perfect, edit rng).chain.order[0] is 1 | 2
+}
+
+fn share_of_winning_replies(reach: Reach, order: [Int]) -> F64 {
+  F64(links_that_win(reach, order).size) / F64(legal_links(reach, order).size)
+}
+
+test "in a lost chain, it leaves the smallest share of winning replies" (
+  count: Count,
+  level: Level,
+  seed: u32,
+) {
+  var rng = random.new(seed)
+  reach = random_reach(count, edit rng)
+  var duel = Duel.start(reach, :player, level, edit rng)
+  while rng.choice(links_that_win(reach, duel.chain.order)) is some(link) {
+    lost = duel.chain.order + [link]
+    duel.play(link, edit rng)
+    for other in legal_links(reach, lost) {
+      expect share_of_winning_replies(reach, duel.chain.order)
+        <= share_of_winning_replies(reach, lost + [other])
+    }
+  }
 }

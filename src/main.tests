@@ -1,5 +1,6 @@
 // These tests run the real main on a simulated machine.
-import server/scenarios { becomes_true, run_command, start_command }
+import server/scenarios { CommandResult, becomes_true, run_command, start_command }
+import ./duel { Side }
 
 fn with_game(scene: fn()) { scenarios.run(main, autostart: false, scene) }
 
@@ -29,6 +30,28 @@ test "with --first, the player swims first and opens the chain" with scenarios {
     expect not run_command("--first").stdout.contains("I swim")
     expect run_command("--first", input: "pass\npass\n").stdout
       .ends_with("Open the chain with any seahorse.\n")
+  })
+}
+
+// The level shows only in how the computer plays, so this plays whole games.
+test "the options and their defaults reach the game" with scenarios {
+  (arguments, level, scale, opener) = each(
+    ("", Level.perfect, Scale.medium, Side.computer),
+    ("--level easy --size small", :easy, :small, :computer),
+    ("--level medium --size large --first", :medium, :large, :player),
+  )
+  seed = u64(each(0..6))
+  typed =
+    "pass\n".repeat(3) + "a b c d e f g h i j k l m n o p q r s t ".replace(" ", "\n").repeat(10)
+  var rng = random.new(seed)
+  warmup = Warmup.deal(scale, opener, edit rng)
+  var session = Session.start(warmup, level, rng)
+  for line in typed.lines() { session.hear(line) }
+  title = "THE SEAHORSE CHAIN (seed {seed}, level {level.name})"
+  expected = "{title}\n\n{session.take_output().join("\n")}\n"
+  with_game(() => {
+    expect run_command("--seed {seed} {arguments}", input: typed)
+      == CommandResult { exit_code: 0, stdout: expected }
   })
 }
 

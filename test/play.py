@@ -141,3 +141,12 @@ for size, level, is_first, seed in itertools.product(
         perfect_results.add(has_won)
 
 assert perfect_results == {False, True}, "each side won some games"
+
+# A folder can be opened as standard input, but not read.
+unread = subprocess.run(
+    [os.environ["PROGRAM"]],
+    stdin=os.open(".", os.O_RDONLY),
+    capture_output=True,
+    timeout=SECONDS_PER_GAME,
+)
+assert unread.returncode == 1 and unread.stderr.startswith(b"seahorse-chain: "), unread
