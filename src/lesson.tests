@@ -152,6 +152,8 @@ test "the pairs that are listed and drawn are a maximum matching, and win for th
   expect lesson.contains("You could have used") == is_computers_turn
   expect lesson.contains("You could have used") == (duel.plan is none)
   expect not can_force_win(reach, used)
+  expect lesson.contains("this one from the start:") == (used.is_empty() and is_computers_turn)
+  expect lesson.contains("Before the first link,") == (used.is_empty() and not is_computers_turn)
 
   pairs = pairs_listed(lesson)
   lines = reach.lines.filter(((a, b)) => not used.has(a) and not used.has(b))

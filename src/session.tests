@@ -196,6 +196,19 @@ test "the swims are made just as they're told, and each hint and verdict is the 
   expect said.contains("I open with") == (opener is :computer)
 }
 
+test "the computer swims at its level, and a hint suggests the best swim at any level" (
+  level: Level,
+  seed: u32,
+) {
+  var rng = random.new(seed)
+  var warmup = Warmup.deal(:small, :computer, edit rng)
+  var session = Session.start(warmup, level, rng)
+  move = warmup.computer_move(level, edit rng)
+  warmup.make(move)
+  expect session.take_output().has("I {describe(move)}.")
+  expect session.reply("hint").contains("You might {describe(warmup.best_move(edit rng))}.\n")
+}
+
 // The player in these games knows the chain only from what's said.
 test "every prompt, hint, refusal and result of a chain is the model's" (
   scale: Scale,
@@ -245,4 +258,7 @@ test "every prompt, hint, refusal and result of a chain is the model's" (
   is_player_stuck = (order.size % 2 == 0) == (opener is :player)
   expect said.contains("You cannot extend the chain. I win!") == is_player_stuck
   expect said.contains("I cannot extend the chain. You win!") == not is_player_stuck
+  :offering_lesson(duel) = copy session.phase else panic("the game is over")
+  expect duel.chain.order == order
+  expect session.reply("yes").starts_with(lesson.teach(meadow, duel))
 }
