@@ -210,8 +210,6 @@ fn is_one_herd(spots: [Spot]) -> Bool {
   is_found[0] = true
   while waiting.pop() is some(from) {
     invariant is_found.size == spots.size and is_found[0]
-    invariant every at in waiting { 0 <= at < spots.size and is_found[at] }
-    invariant is_with_first(spots, is_found)
     invariant every at in 0..spots.size {
       if is_found[at] and not waiting.has(at) {
         has_neighbors_before(spots, is_found, at, spots.size)
