@@ -46,29 +46,54 @@ unless you pass `--first`, which is much the harder side. `--seed` repeats a gam
 options.
 
 ## What's proved
-These hold for any lines between any number of seahorses, so for loops of odd length too.
+The chain, for any lines between any number of seahorses, so for loops of odd length too:
 
-- No seahorse joins the chain twice, and each link is within reach. Every link that meets those two
-  rules is allowed.
+- No seahorse joins the chain twice, and each link is within reach. Once your line has been read as
+  a link, it's taken if it meets those two rules, and otherwise the game stays as it was.
 - The game ends just when the chain can't be extended, and the side whose turn it is loses.
 - A verdict on who can force a win is never wrong, and a hint's list of winning links is exact.
-- At full strength the computer never loses a chain that starts in its favor, and it always links
-  when it can.
-- From taking up the pairing that it records until it slips or wins, each of the computer's links is
-  the partner of yours.
+- At full strength the computer never loses a chain that starts in its favor, or one whose win you
+  give away. At any level it links whenever it can.
 
-In the meadow, it's proved that two seahorses are within reach just when they're one step apart, and
-that a swim moves one seahorse by one step, to a free spot inside the meadow.
+The meadow:
+
+- Two seahorses are within reach just when they're one step apart. The chain is played on those
+  lines, in the meadow that the picture is drawn from, and at the level that the game began with.
+- A swim moves one seahorse by one step, in the direction that was asked, and no other seahorse.
+- A swim is refused just when that seahorse has swum already, or would leave the meadow, land on
+  another or split the herd. A refused swim costs no turn, and passing is always allowed.
+- The herd is never split: however it's parted in two, some line joins the parts.
+
+The lesson:
+
+- The pairing that the computer records was a winning one. From taking it up until it slips or
+  wins, each of the computer's links is the partner of yours. It never wins without one.
+- If the computer never had a pairing, there's one that would have won for you, and the lesson takes
+  it from the first moment that one would have.
+- The slips that it finds are just the links that gave away a win, each with the side that made it
+  and the links that would have won.
+
+These proofs stop short of the text: reading a line, and putting an answer into words or a picture,
+are only tested. They also don't say that the program never panics or hangs.
 
 ## What's checked as it runs
-- The matching algorithm isn't proved. Each pairing that a verdict rests on goes through a check,
-  which is proved to accept only pairings that win. If neither side's passed, the program would stop
-  and not guess. That one always passes is only tested: on every set of lines among up to six
-  seahorses, and on random ones of up to 14.
-- Each swim is checked for splitting the herd. That check is itself only tested.
+The matching algorithm isn't proved. Each pairing that a verdict rests on goes through a check,
+which is proved to accept only pairings that win. If neither side's passed, the program would stop
+and not guess. So the computer can't lose a chain in its favor, but that it gets to finish one is
+only tested:
+
+- on every set of lines among up to six seahorses
+- along random chains, on random lines among up to 20, including odd loops inside odd loops
+- in every position that a game could reach in five herds of each size, by test/positions.stet,
+  which can be asked for more
 
 ## What's only tested
-Reading commands, the pictures, turning verdicts and pairings into words, the turns of swimming, the
-choice of swims (which looks one reply ahead, and isn't perfect), how often the lower levels slip,
-and that the pairs shown are as many as possible. test/play.py plays the built program at every
-size, and compares what it prints with a search of every way to play.
+- Reading commands and options, the pictures, and the wording of swims, prompts, hints, verdicts
+  and the lesson. Tests read these back from whole games at every size, and compare them with a
+  slow model that tries every way to play.
+- Whose swim it is, how many there are, and that the chain starts from the meadow that they leave.
+- Dealing the herd, the choice of swims (which looks one reply ahead, and isn't perfect), the choice
+  of link in a lost chain, and how often the lower levels slip.
+- That the pairs shown are as many as possible.
+
+test/play.py also plays the built program at every size, knowing only what it prints.
