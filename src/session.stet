@@ -1,13 +1,13 @@
 // One game as a conversation: a line comes in, and lines to print go out. It uses no ports.
 import random { Rng }
 import ./chain { is_legal }
-import ./command { parse_command, parse_consent }
+import ./command { Command, parse_command, parse_consent }
 import ./duel { Duel, Level, Side, favored_side }
 import ./lesson
 import ./meadow { Meadow, Obstacle, is_reach_of }
 import ./picture { alternatives, name, names }
 import ./verdict { winning_links }
-import ./warmup { AlreadySwam, Move, Warmup }
+import ./warmup { AlreadySwam, Move, Warmup, is_allowed }
 
 const rules = """
   Seahorses joined by a line can reach each other. First we take turns moving a
@@ -54,6 +54,16 @@ spec fn order_in(phase: Phase) -> [Int] {
   }
 }
 
+spec fn is_legal_move(phase: Phase, command: Command) -> Bool {
+  match (phase, command) {
+    (:swimming(warmup), :swim(seahorse, direction)) =>
+      is_allowed(warmup, :swim(seahorse, direction))
+    (:swimming(_), :pass) => true
+    (:linking(duel), :link(link)) => is_legal(duel.chain.reach, duel.chain.order, link)
+    else => false
+  }
+}
+
 pub fn Session.start(warmup: Warmup, level: Level, rng: Rng) -> Session {
   claim result.level == level
 
@@ -69,14 +79,21 @@ pub fn Session.is_finished(self) -> Bool { @phase is :finished }
 pub fn Session.take_output(edit self) -> List<Text> { replace(edit @unsent, []) }
 
 pub fn Session.hear(edit self, line: Str) {
-  // A legal link is always taken, and any other leaves the game as it was.
-  claim if old @phase is :linking(duel)
-      and parse_command(line, old @meadow.spots.size) is :link(link) {
-    if is_legal(duel.chain.reach, duel.chain.order, link) {
-      (duel.chain.order + [link]).is_prefix_of(order_in(@phase))
-    } else {
-      @phase == old @phase
-    }
+  spec typed = parse_command(line, old @meadow.spots.size)
+  spec was_in_play = old @phase is :swimming(_) | :linking(_)
+
+  // Quitting cuts a game short, and nothing else does.
+  claim if was_in_play { (@phase is :finished) == (typed is :quit) }
+
+  // Any other line that isn't a legal move leaves the game as it was, and the computer's luck too.
+  claim if was_in_play and typed is not :quit and not is_legal_move(old @phase, typed) {
+    @phase == old @phase and @meadow == old @meadow and @rng == old @rng
+  }
+
+  // A legal link is always taken, and no link is made for the player.
+  claim if typed is :link(link) and is_legal_move(old @phase, typed) {
+    (order_in(old @phase) + [link]).is_prefix_of(order_in(@phase))
+      and order_in(@phase).size <= order_in(old @phase).size + 2
   }
 
   command = parse_command(line, @meadow.spots.size)

@@ -108,6 +108,25 @@ test "the lesson is given only to a player who asks for it" {
   expect session.is_finished()
 }
 
+test "look, help and quit work at every stage of a game" {
+  var session = Session.start(Warmup(forked_meadow(), :player), :perfect, random.new(1))
+  var said = session.take_output().join("\n")
+  for line in "pass pass {"a b c d e f g h i j ".repeat(5)}".words() {
+    prompt = said.lines().last() else panic("it always asks")
+    shown = session.reply("look")
+    expect not picture_in(shown).is_blank() and said.ends_with(shown)
+    expect session.reply("help") == "{rules}\n\n{commands}\n{prompt}"
+    var leaving = copy session
+    expect leaving.reply("quit") == "The seahorses drift away. Goodbye!" and leaving.is_finished()
+
+    // Only a move that's taken draws a new picture.
+    answer = session.reply(line)
+    if answer.starts_with("You ") { said = answer }
+  }
+
+  expect session.phase is :offering_lesson(_)
+}
+
 // As a player would read the picture, with north at the top.
 table Compass | word: Str   | rows: Int | columns: Int {
   e           | "east"      | 0         | 2
