@@ -64,6 +64,17 @@ spec fn is_legal_move(phase: Phase, command: Command) -> Bool {
   }
 }
 
+// Each side has had one more swim. If that was the last, the side that swam first opens the chain.
+spec fn is_one_round_later(before: Warmup, after: Phase) -> Bool {
+  match after {
+    :swimming(warmup) =>
+      warmup.turns_left == before.turns_left - 2 and warmup.opener == before.opener
+    :linking(duel) | :offering_lesson(duel) =>
+      before.turns_left <= 2 and duel.opener == before.opener
+    :finished => false
+  }
+}
+
 pub fn Session.start(warmup: Warmup, level: Level, rng: Rng) -> Session {
   claim result.level == level
 
@@ -88,6 +99,14 @@ pub fn Session.hear(edit self, line: Str) {
   // Any other line that isn't a legal move leaves the game as it was, and the computer's luck too.
   claim if was_in_play and typed is not :quit and not is_legal_move(old @phase, typed) {
     @phase == old @phase and @meadow == old @meadow and @rng == old @rng
+  }
+
+  // A legal swim or a pass costs one turn, and the seahorse ends up where it was sent.
+  claim if old @phase is :swimming(warmup) and is_legal_move(old @phase, typed) {
+    is_one_round_later(warmup, @phase)
+      and if typed is :swim(seahorse, direction) {
+        @meadow.spots[seahorse] == warmup.meadow.spots[seahorse].toward(direction)
+      }
   }
 
   // A legal link is always taken, and no link is made for the player.
