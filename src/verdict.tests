@@ -99,3 +99,24 @@ test "there's a verdict where odd loops nest, and tails hang from them" (
   renumbered = lines.map(((a, b)) => (numbers[a], numbers[b]))
   judge_along_a_chain(Reach { count, lines: renumbered }, edit rng)
 }
+
+// A wrong gate only rarely leaves a position without a verdict, so the tests above can miss one.
+// But the lines alone decide who is a gate, and that can be checked in every position.
+test "the gates and the number of pairs don't depend on how the seahorses are numbered" (
+  count: LargeCount,
+  seed: u32,
+) {
+  var rng = random.new(seed), lines = List<(Int, Int)>()
+  for _ in 0..count / 2 + rng.below(count) { lines.push((rng.below(count), rng.below(count))) }
+  reach = Reach { count, lines }
+  end = rng.below(count)
+  gates = propose(Chain(reach).extended(end)).groups.map(group => group is none)
+  var numbers = List.filled_by(count, at => at)
+  for _ in 0..20 {
+    rng.shuffle(edit numbers)
+    renumbered = Reach { count, lines: lines.map(((a, b)) => (numbers[a], numbers[b])) }
+    groups = propose(Chain(renumbered).extended(numbers[end])).groups
+    expect numbers.map(number => groups[number] is none) == gates
+    expect pair_count(renumbered) == pair_count(reach)
+  }
+}
