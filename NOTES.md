@@ -11,6 +11,16 @@ SPEC.md is a short brief. These are the readings that were chosen where it's sil
   newest end only.
 - **What is "a chain that starts in its favor"?** One that the computer can force a win of, from
   the meadow as it stands after the last swim. Perfect play isn't promised for the swims.
+- **Should the swims be perfect too?** The computer and the hint look one reply ahead. In the medium
+  meadow, that gives away a forced win in about one game in 20: with `--seed 31`, the first hint
+  does. The alternative is to search all the swims that are left.
+- **Should either side be able to win?** The last swim nearly always decides the chain. Of 2,200
+  meadows, the side that swims first could force a win in four, and in none of the 1,000 small ones.
+  So at full strength, `--first` can hardly be won. The alternative is to deal only meadows that
+  the player can win, or to change the rules of the swims.
+- **Which pairing is taught, if the computer followed several?** The last. At easy or medium, that
+  may be one that it took up with its final link and never used, while an earlier one that it did
+  use goes untold. The alternative is to show each in turn.
 
 ## Rules that must always hold
 1. No seahorse joins the chain twice.

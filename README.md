@@ -37,7 +37,7 @@ In that last game, typing `H e` and then `D ne` leads here, where only one link 
 | `B ne` | swim B one spot: `e`, `se`, `sw`, `w`, `nw` or `ne` |
 | `pass` | skip a swim |
 | `B` | add B to the chain |
-| `hint` | hear who is ahead, and what to play |
+| `hint` | hear who is ahead, and the links that win or a swim worth trying |
 | `look`, `help`, `quit` | see the meadow again, read the rules, or leave |
 
 `--level` is `easy`, `medium` or `perfect` (the default). `--size` is `small`, `medium` (the
@@ -48,9 +48,8 @@ options.
 ## What's proved
 The chain, for any lines between any number of seahorses, so for loops of odd length too:
 
-- No seahorse joins the chain twice, and each link is within reach. Once your line has been read as
-  a link, it's taken if it meets those two rules, and otherwise the game stays as it was.
-- The game ends just when the chain can't be extended, and the side whose turn it is loses.
+- No seahorse joins the chain twice, and each link is within reach.
+- The game is decided just when the chain can't be extended, and the side whose turn it is loses.
 - A verdict on who can force a win is never wrong, and a hint's list of winning links is exact.
 - At full strength the computer never loses a chain that starts in its favor, or one whose win you
   give away. At any level it links whenever it can.
@@ -61,8 +60,16 @@ The meadow:
   lines, in the meadow that the picture is drawn from, and at the level that the game began with.
 - A swim moves one seahorse by one step, in the direction that was asked, and no other seahorse.
 - A swim is refused just when that seahorse has swum already, or would leave the meadow, land on
-  another or split the herd. A refused swim costs no turn, and passing is always allowed.
+  another or split the herd. Passing is always allowed.
 - The herd is never split: however it's parted in two, some line joins the parts.
+
+Your turn, once your line has been read as a command:
+
+- A legal link is always taken, and no link is made for you.
+- A legal swim takes that seahorse where you sent it. It costs one turn, as a pass does, and the
+  side that swam first opens the chain.
+- Only `quit` cuts a game short. Anything else, such as a refused move or a hint, costs no turn and
+  changes neither the game nor how the computer will play.
 
 The lesson:
 
@@ -73,8 +80,9 @@ The lesson:
 - The slips that it finds are just the links that gave away a win, each with the side that made it
   and the links that would have won.
 
-These proofs stop short of the text: reading a line, and putting an answer into words or a picture,
-are only tested. They also don't say that the program never panics or hangs.
+These proofs stop short of the text. Reading a line is only tested, and so is whether the verdict,
+hint, picture or pairing that's printed is the proved one for your game. They also don't say that
+the program never panics or hangs.
 
 ## What's checked as it runs
 The matching algorithm isn't proved. Each pairing that a verdict rests on goes through a check,
@@ -86,14 +94,16 @@ only tested:
 - along random chains, on random lines among up to 20, including odd loops inside odd loops
 - in every position that a game could reach in five herds of each size, by test/positions.stet,
   which can be asked for more
+- by renumbering up to 20 seahorses, which mustn't change what the search finds out about them
 
 ## What's only tested
 - Reading commands and options, the pictures, and the wording of swims, prompts, hints, verdicts
   and the lesson. Tests read these back from whole games at every size, and compare them with a
   slow model that tries every way to play.
-- Whose swim it is, how many there are, and that the chain starts from the meadow that they leave.
-- Dealing the herd, the choice of swims (which looks one reply ahead, and isn't perfect), the choice
-  of link in a lost chain, and how often the lower levels slip.
+- Who swims first, how many swims there are, and that the chain starts from the meadow they leave.
+- The swims that the computer makes and that a hint suggests. Both look just one reply ahead, so an
+  early one can give away a forced win.
+- Dealing the herd, the choice of link in a lost chain, and how often the lower levels slip.
 - That the pairs shown are as many as possible.
 
 test/play.py also plays the built program at every size, knowing only what it prints.
