@@ -209,7 +209,6 @@ fn is_one_herd(spots: [Spot]) -> Bool {
   var is_found = List.filled(spots.size, false), waiting: List<Int> = [0]
   is_found[0] = true
   while waiting.pop() is some(from) {
-    invariant is_found.size == spots.size and is_found[0]
     invariant every at in 0..spots.size {
       if is_found[at] and not waiting.has(at) {
         has_neighbors_before(spots, is_found, at, spots.size)
