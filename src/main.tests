@@ -69,3 +69,144 @@ test "a bad option is refused" with scenarios {
     expect played.exit_code == 2 and played.stdout == ""
   })
 }
+
+// Plays a game to its end, and compares the lesson as far as its closing paragraph.
+fn expect_lesson(arguments: Str, typed: Str, lesson: Str) {
+  with_game(() => {
+    played = run_command(arguments, input: "{typed}\nyes\n")
+    expect played.exit_code == 0
+    expect played.stdout.contains("Type yes or no.\n\n{lesson}\n\nThe trick is a maximum matching")
+    expect played.stdout.count("The trick is") == 1
+  })
+}
+
+test "the lesson shows a pairing that was used, before one that came with the last link"
+    with scenarios {
+  lesson = `
+    Before the first link, I paired up the dancers:
+
+        A           B --- C ### D
+         #         #
+          #       #
+           G --- E
+          / \   / \
+         /   \ /   \
+        F ### J --- H
+                     #
+                      #
+                       I
+
+    Pairs: A#G B#E C#D F#J H#I
+    Nobody was left out, so every link had an answer.
+    You linked B, so I linked its partner E.
+    You linked G, and I strayed from my pairing to J.
+
+    I linked I because a maximum matching could spare it, and paired up the rest:
+
+        A           b     C ### D
+                   *
+                  *
+           g *** e
+            *
+             *
+        F     j *** h
+                     *
+                      *
+                      [I]
+
+    Pairs: C#D
+    Left out: A F. These answers never let the other side get there.
+    That left you nobody within reach.
+
+    I slipped at link 4, with J. The way to win was A.
+    You slipped at link 5, with H. The way to win was F.
+    `
+  expect_lesson("--size small --level easy --seed 1404 --first", "g nw\ni sw\nb\ng\nh", lesson)
+}
+
+test "the lesson shows a pairing that was dropped at once, before one with no pairs"
+    with scenarios {
+  lesson = `
+    I linked E because a maximum matching could spare it, and paired up the rest:
+
+                    A
+
+
+           d *** b           C
+            *               #
+             *             #
+             [E]--- F --- G
+               \   #       \
+                \ #         \
+                 H           I ### J
+
+    Pairs: C#G F#H I#J
+    Left out: A. These answers never let the other side get there.
+    You linked F, and I strayed from my pairing to G.
+
+    I linked J because a maximum matching could spare it, and paired up the rest:
+
+                    A
+
+
+           d *** b           C
+            *
+             *
+              e *** f *** g
+                           *
+                            *
+                 H           i ***[J]
+
+    Pairs: none
+    Left out: A C H. These answers never let the other side get there.
+    That left you nobody within reach.
+
+    You slipped at link 2, with D. The way to win was A.
+    I slipped at link 5, with G. The way to win was H.
+    You slipped at link 6, with I. The way to win was C.
+    `
+  expect_lesson("--size small --level easy --seed 1059", "pass\npass\nD\nF\nI", lesson)
+}
+
+test "the lesson shows both pairings of a computer that strayed twice and lost" with scenarios {
+  lesson = `
+    Before the first link, I paired up the dancers:
+
+                                A
+                               #
+                              #
+                 C ### D --- E
+                / \   / \   / \
+               /   \ /   \ /   \
+        B ### F --- G --- J ### H
+               \   #
+                \ #
+                 I
+
+    Pairs: A#E B#F C#D G#I H#J
+    Nobody was left out, so every link had an answer.
+    You linked F, and I strayed from my pairing to G.
+
+    I linked H because a maximum matching could spare it, and paired up the rest:
+
+                                A
+                               #
+                              #
+                 C ### D --- E
+                              \
+                               \
+        B     f *** g *** j ***[H]
+
+
+                 I
+
+    Pairs: A#E C#D
+    Left out: B I. These answers never let the other side get there.
+    You linked E, and I strayed from my pairing to D.
+
+    I slipped at link 2, with G. The way to win was B.
+    You slipped at link 3, with J. The way to win was I.
+    I slipped at link 6, with D. The way to win was A.
+    `
+  expect_lesson("--size small --level easy --seed 1631 --first", "pass\npass\nF\nJ\nE\nC", lesson)
+}
