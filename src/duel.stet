@@ -42,6 +42,11 @@ spec fn was_sound(plan: Plan, reach: Reach, order: [Int]) -> Bool {
     }
 }
 
+// The computer held this plan when the chain had this many seahorses.
+spec fn was_held(plan: Plan, size: Int) -> Bool {
+  plan.since <= size and if plan.dropped_at is some(at) { size < at }
+}
+
 spec fn is_live(plan: Plan?) -> Bool { plan is some(latest) and latest.dropped_at is none }
 
 pub spec fn is_players_turn(opener: Side, size: Int) -> Bool {
@@ -85,6 +90,12 @@ pub type Duel {
       and not mover_wins(@chain.reach, @chain.order) {
         is_live(@plan)
       }
+  // None is forgotten: each turn on which the player was lost has its pairing on record.
+  claim every size in 0..@chain.order.size + 1 {
+    if is_players_turn(@opener, size) and not mover_wins(@chain.reach, @chain.order[..size]) {
+      @plan is some(plan) and was_held(plan, size)
+    }
+  }
 
 pub fn Duel.start(reach: Reach, opener: Side, level: Level, edit rng: Rng) -> Duel {
   claim result.chain.reach == reach and result.opener == opener and result.level == level

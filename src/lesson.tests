@@ -121,6 +121,20 @@ test "each slip is put down to the side that made it, with the links that would 
   expect lesson.contains("Nobody slipped") == (slip_count == 0)
 }
 
+// Cuts the lesson at each heading. The last part has the slips and the closing paragraph too.
+fn pairings_told(lesson: Str) -> List<Text> {
+  var parts = List<Text>()
+  for paragraph in lesson.trim_prefix("\n").split_text("\n\n") {
+    if ["I linked ", "Before the first ", "I never "].any(words => paragraph.starts_with(words)) {
+      parts.push(paragraph)
+    } else {
+      parts[parts.size - 1].add("\n\n{paragraph}")
+    }
+  }
+
+  parts
+}
+
 // How much of the chain there was at the moment that the lesson's first line names.
 fn size_shown(lesson: Str, order: [Int]) -> Int {
   end = line_after(lesson, "I linked ")
@@ -201,4 +215,45 @@ test "the computer's answers are told as they were played, until it strays from 
   told = lesson.lines().filter(line => line.starts_with("You linked") or line.starts_with("That"))
   expect told.join("\n") == story.join("\n")
   expect has_strayed == (duel.winner() == :player)
+}
+
+// The computer has a pairing just while the player can't force a win, so it takes one up whenever
+// that becomes so. These are the sizes of the chain at those moments.
+fn sizes_when_taken_up(duel: Duel) -> List<Int> {
+  order = duel.chain.order
+  var sizes = List<Int>(), was_lost = false
+  for size in (if duel.opener is :player { 0 } else { 1 })..order.size + 1 by 2 {
+    is_lost = not can_force_win(duel.chain.reach, order[..size])
+    if is_lost and not was_lost { sizes.push(size) }
+    was_lost = is_lost
+  }
+
+  sizes
+}
+
+test "the lesson tells every pairing that the computer took up, oldest first, as it then held it" (
+  scale: Scale,
+  opener: Side,
+  seed: u32,
+) {
+  // Random links at easy give the most changes of fortune.
+  var rng = random.new(seed)
+  meadow = Meadow.scatter(scale, edit rng)
+  for _ in 0..5 {
+    var duel = Duel.start(meadow.reach(), opener, :easy, edit rng), held = Map<Int, Pairing>()
+    loop {
+      if duel.plan is some(plan) and plan.since == duel.chain.order.size {
+        held[plan.since] = plan.pairing
+      }
+
+      duel.play(rng.choice(duel.chain.choices()) else break, edit rng)
+    }
+
+    told = pairings_told(teach(meadow, duel)).filter(part => not part.starts_with("I never"))
+    expect told.map(part => size_shown(part, duel.chain.order)) == sizes_when_taken_up(duel)
+    for part in told {
+      pairing = held.get(size_shown(part, duel.chain.order)) else panic("it was taken up then")
+      expect pairs_listed(part).all(((a, b)) => pairing.partner(a) == b)
+    }
+  }
 }
