@@ -18,9 +18,6 @@ SPEC.md is a short brief. These are the readings that were chosen where it's sil
   meadows, the side that swims first could force a win in four, and in none of the 1,000 small ones.
   So at full strength, `--first` can hardly be won. The alternative is to deal only meadows that
   the player can win, or to change the rules of the swims.
-- **Which pairing is taught, if the computer followed several?** The last. At easy or medium, that
-  may be one that it took up with its final link and never used, while an earlier one that it did
-  use goes untold. The alternative is to show each in turn.
 
 ## Rules that must always hold
 1. No seahorse joins the chain twice.
@@ -28,7 +25,8 @@ SPEC.md is a short brief. These are the readings that were chosen where it's sil
 3. I lose only when I can't extend the chain, and no legal link of mine is refused.
 4. At full strength, the computer always wins a chain that starts in its favor.
 5. When the computer says who can force a win, it's right, even with loops of odd length.
-6. The pairing that it teaches me as its own is the one that it really followed.
+6. The lesson shows every pairing that the computer took up, in order, and each is the one that it
+   really followed.
 7. A swim never loses a seahorse, puts two on one spot or splits the herd.
 
 ## Other rules that a player would notice
@@ -42,8 +40,9 @@ SPEC.md is a short brief. These are the readings that were chosen where it's sil
 - In a won chain it keeps to its pairing, even if another link would win sooner.
 - Who the chain favors is announced when it starts. After that, only a hint says who is ahead, and
   asking for one doesn't change how the computer plays.
-- The lesson shows the last pairing that the computer took up. If it never had one, it shows one
-  that the player could have used. It also names each link that gave away a win.
+- The lesson tells each pairing up to where the computer strayed or won, with one empty line
+  between them. If it never had one, the lesson shows one that the player could have used. After
+  the last, it names each link that gave away a win.
 - In a picture of the chain, `[B]` is the end, small letters are used, `*` is a link and `#` a pair.
 - The end of input leaves the game quietly, with exit code 0. A bad option exits with 2, and input
   that can't be read with 1.

@@ -3,7 +3,7 @@
 A duel against the computer, played a line at a time in a terminal. Lines in the meadow show which
 seahorses can reach each other. First you take turns moving a few of them. Then you take turns
 adding an unused one, within reach of the end, to a chain. Whoever cannot extend it loses. The
-computer plays by maximum matching, and afterward offers to show the pairing that it followed.
+computer plays by maximum matching, and afterward offers to show each pairing that it followed.
 
     stet build
     tmp/main
@@ -73,16 +73,18 @@ Your turn, once your line has been read as a command:
 
 The lesson:
 
-- The pairing that the computer records was a winning one. From taking it up until it slips or
-  wins, each of the computer's links is the partner of yours. It never wins without one.
+- The computer keeps a record of its pairings, oldest first, and never forgets or rewrites one.
+  Every turn on which you couldn't force a win has its pairing there, so it never wins without one.
+- Each was a winning one. From taking it up until it slips or wins, each of the computer's links is
+  the partner of yours.
 - If the computer never had a pairing, there's one that would have won for you, and the lesson takes
   it from the first moment that one would have.
 - The slips that it finds are just the links that gave away a win, each with the side that made it
   and the links that would have won.
 
 These proofs stop short of the text. Reading a line is only tested, and so is whether the verdict,
-hint, picture or pairing that's printed is the proved one for your game. They also don't say that
-the program never panics or hangs.
+hint, picture or pairing that's printed is the proved one for your game, and whether the lesson
+prints the whole record. They also don't say that the program never panics or hangs.
 
 ## What's checked as it runs
 The matching algorithm isn't proved. Each pairing that a verdict rests on goes through a check,

@@ -47,7 +47,9 @@ spec fn was_held(plan: Plan, size: Int) -> Bool {
   plan.since <= size and if plan.dropped_at is some(at) { size < at }
 }
 
-spec fn is_live(plan: Plan?) -> Bool { plan is some(latest) and latest.dropped_at is none }
+spec fn is_live(plans: [Plan]) -> Bool {
+  plans.last() is some(latest) and latest.dropped_at is none
+}
 
 pub spec fn is_players_turn(opener: Side, size: Int) -> Bool {
   (size % 2 == 0) == (opener is :player)
@@ -69,31 +71,35 @@ pub type Duel {
   pub readonly chain: Chain,
   pub readonly opener: Side,
   pub readonly level: Level,
-  pub readonly plan: Plan?,  // The latest one.
+  pub readonly plans: List<Plan>,  // Every one that the computer has taken up, oldest first.
 }
   claim is_players_turn(@opener, @chain.order.size)
     or every link in 0..@chain.reach.count { not is_legal(@chain.reach, @chain.order, link) }
-  claim if @plan is some(plan) {
+  claim every plan in @plans {
     is_players_turn(@opener, plan.since) and was_followed(plan, @chain.order)
   }
-  claim if @plan is some(plan) { was_sound(plan, @chain.reach, @chain.order) }
-  claim if @plan is some(plan) and plan.dropped_at is none {
+  claim every plan in @plans { was_sound(plan, @chain.reach, @chain.order) }
+  // Each was dropped before the next was taken up.
+  claim every next in 1..@plans.size {
+    @plans[next - 1].dropped_at is some(at) and at < @plans[next].since
+  }
+  claim if @plans.last() is some(plan) and plan.dropped_at is none {
     is_players_turn(@opener, @chain.order.size)
       and beats_mover(plan.pairing, @chain.reach, @chain.order)
   }
   claim if @level is :perfect and starts_in_computers_favor(@chain.reach, @opener) {
-    @plan is some(plan) and plan.dropped_at is none
+    is_live(@plans)
   }
-  claim if @level is :perfect and @plan is not none { is_live(@plan) }
+  claim if @level is :perfect and not @plans.is_empty() { is_live(@plans) }
   // At any level, the computer holds a pairing whenever the player is lost.
   claim if is_players_turn(@opener, @chain.order.size)
       and not mover_wins(@chain.reach, @chain.order) {
-        is_live(@plan)
+        is_live(@plans)
       }
   // None is forgotten: each turn on which the player was lost has its pairing on record.
   claim every size in 0..@chain.order.size + 1 {
     if is_players_turn(@opener, size) and not mover_wins(@chain.reach, @chain.order[..size]) {
-      @plan is some(plan) and was_held(plan, size)
+      @plans.any(plan => was_held(plan, size))
     }
   }
 
@@ -107,7 +113,7 @@ pub fn Duel.start(reach: Reach, opener: Side, level: Level, edit rng: Rng) -> Du
     :player => if judge(chain) is :loses(pairing) { Plan { pairing, since: 0 } } else { none }
   }
 
-  Duel { chain, opener, level, plan }
+  Duel { chain, opener, level, plans: if plan is some(first) { [first] } else { [] } }
 }
 
 // Whose link is at this position in the chain.
@@ -131,7 +137,7 @@ pub fn Duel.winner(self) -> Side? {
   }
 
   // It never loses while it holds a pairing, and never wins without one to teach.
-  claim if result is some(side) { (side is :computer) == is_live(@plan) }
+  claim if result is some(side) { (side is :computer) == is_live(@plans) }
 
   if @chain.choices().is_empty() { @side_at(@chain.order.size).other() } else { none }
 }
@@ -145,21 +151,23 @@ pub fn Duel.play(edit self, link: Int, edit rng: Rng) {
 
   // At full strength it takes any win that the player gives away, and keeps it.
   claim if @level is :perfect and mover_wins(@chain.reach, old @chain.order + [link]) {
-    is_live(@plan)
+    is_live(@plans)
   }
 
-  claim if @level is :perfect and is_live(old @plan) { @plan == old @plan }
+  claim if @level is :perfect and is_live(old @plans) { @plans == old @plans }
 
-  // A plan is only forgotten for one that's taken up now.
-  claim if old @plan is some(earlier) {
-    @plan is some(latest)
-      and (latest.since == @chain.order.size
-        or (latest.since == earlier.since and latest.pairing == earlier.pairing))
+  // No plan is forgotten or rewritten, and a new one dates from now.
+  claim @plans.size >= old @plans.size
+  claim every at, plan in @plans {
+    match (old @plans).get(at) {
+      some(earlier) => plan.since == earlier.since and plan.pairing == earlier.pairing
+      none => plan.since == @chain.order.size
+    }
   }
 
   spec before = @chain.order
   @chain.add(link)
-  if edit @plan is some(plan) and plan.dropped_at is none {
+  if edit @plans.last() is some(plan) and plan.dropped_at is none {
     proof partner_answers(plan.pairing, @chain.reach, before, link)
     if slip(@chain, @level, edit rng) is some(mistake) {
       // The partner would have won and the mistake loses, so they differ.
@@ -173,7 +181,7 @@ pub fn Duel.play(edit self, link: Int, edit rng: Rng) {
       @chain.add(plan.pairing.partner(link) else panic("a winning pairing answers every link"))
     }
   } else if answer_afresh(edit @chain, @level, edit rng) is some(new_plan) {
-    @plan = new_plan
+    @plans.push(new_plan)
   }
 }
 

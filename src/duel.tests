@@ -55,7 +55,7 @@ fn losses_in_200_games(level: Level) -> Int {
     var duel = Duel.start(reach, :player, level, edit rng)
     duel.play(0, edit rng)
     if duel.winner() is none {
-      expect duel.plan?.dropped_at == 1
+      expect duel.plans.map(plan => plan.dropped_at) == [some(1)]
       duel.play(3, edit rng)
     }
 

@@ -15,9 +15,10 @@ const principle = """
 pub fn teach(meadow: Meadow, duel: Duel) -> Text {
   require duel.winner() is not none
 
-  story = match duel.plan {
-    some(plan) => computers_pairing(meadow, duel, plan)
-    none => players_pairing(meadow, duel)
+  story = if duel.plans.is_empty() {
+    players_pairing(meadow, duel)
+  } else {
+    duel.plans.map(plan => computers_pairing(meadow, duel, plan)).join("\n\n")
   }
 
   "\n{story}\n\n{turning_points(duel)}\n\n{principle}"
@@ -73,7 +74,7 @@ fn first_chance(duel: Duel) -> (Chain, Pairing)? {
   }
 
   // So there's always a pairing to teach.
-  claim if duel.winner() is not none and duel.plan is none { result is not none }
+  claim if duel.winner() is not none and duel.plans.is_empty() { result is not none }
 
   for size in 0..duel.chain.order.size + 1 {
     start = duel.chain.as_it_was(size)

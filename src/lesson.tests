@@ -73,16 +73,19 @@ test "after any game, the pairs shown are a maximum matching, and the slips are 
     expect lesson.contains("slipped at link {at + 1},") == is_slip
   }
 
-  plan = duel.plan else return
-  used = order[..plan.since]
-  pairs = lesson.lines().first_where(line => line.starts_with("Pairs:")) else panic("it lists them")
-  expect pairs.count("#")
-    == most_pairs(reach.lines.filter(((a, b)) => not used.has(a) and not used.has(b)))
-  expect lesson.contains("I strayed") == (plan.dropped_at is not none)
-  for line in lesson.lines() {
-    [_, _, link, "so", _, _, _, _, answer] = line.words().list() else continue
-    expect pairs.contains("{link[..1]}#{answer[..1]}")
-      or pairs.contains("{answer[..1]}#{link[..1]}")
+  parts = pairings_told(lesson)
+  for at, plan in duel.plans {
+    used = order[..plan.since]
+    pairs =
+      parts[at].lines().first_where(line => line.starts_with("Pairs:")) else panic("it lists them")
+    expect pairs.count("#")
+      == most_pairs(reach.lines.filter(((a, b)) => not used.has(a) and not used.has(b)))
+    expect parts[at].contains("I strayed") == (plan.dropped_at is not none)
+    for line in parts[at].lines() {
+      [_, _, link, "so", _, _, _, _, answer] = line.words().list() else continue
+      expect pairs.contains("{link[..1]}#{answer[..1]}")
+        or pairs.contains("{answer[..1]}#{link[..1]}")
+    }
   }
 }
 
@@ -161,30 +164,32 @@ test "the pairs that are listed and drawn are a maximum matching, and win for th
   (meadow, duel) = finished_game(scale, opener, level, seed)
   lesson = teach(meadow, duel)
   reach = meadow.reach()
-  used = duel.chain.order[..size_shown(lesson, duel.chain.order)]
-  is_computers_turn = (used.size % 2 == 0) == (opener is :computer)
-  expect lesson.contains("You could have used") == is_computers_turn
-  expect lesson.contains("You could have used") == (duel.plan is none)
-  expect not can_force_win(reach, used)
-  expect lesson.contains("this one from the start:") == (used.is_empty() and is_computers_turn)
-  expect lesson.contains("Before the first link,") == (used.is_empty() and not is_computers_turn)
+  for part in pairings_told(lesson) {
+    used = duel.chain.order[..size_shown(part, duel.chain.order)]
+    is_computers_turn = (used.size % 2 == 0) == (opener is :computer)
+    expect part.contains("You could have used") == is_computers_turn
+    expect part.contains("You could have used") == (duel.plans.is_empty())
+    expect not can_force_win(reach, used)
+    expect part.contains("this one from the start:") == (used.is_empty() and is_computers_turn)
+    expect part.contains("Before the first link,") == (used.is_empty() and not is_computers_turn)
 
-  pairs = pairs_listed(lesson)
-  lines = reach.lines.filter(((a, b)) => not used.has(a) and not used.has(b))
-  expect pairs.all(pair => lines.has(pair)) and pairs.size == most_pairs(lines)
-  expect lines_seen(picture_in(lesson), "###") == pairs
+    pairs = pairs_listed(part)
+    lines = reach.lines.filter(((a, b)) => not used.has(a) and not used.has(b))
+    expect pairs.all(pair => lines.has(pair)) and pairs.size == most_pairs(lines)
+    expect lines_seen(picture_in(part), "###") == pairs
 
-  // Each seahorse is used, paired or left out, and only one of those.
-  left_out = seahorses_in(line_after(lesson, "Left out: ") else "")
-  expect (used + left_out + pairs.flat_map(((a, b)) => [a, b])).sorted()
-    == List.filled_by(reach.count, at => at)
-  expect lesson.contains("Nobody was left out") == left_out.is_empty()
+    // Each seahorse is used, paired or left out, and only one of those.
+    left_out = seahorses_in(line_after(part, "Left out: ") else "")
+    expect (used + left_out + pairs.flat_map(((a, b)) => [a, b])).sorted()
+      == List.filled_by(reach.count, at => at)
+    expect part.contains("Nobody was left out") == left_out.is_empty()
 
-  // A maximum matching can spare the end, since counting it would allow no more pairs.
-  if used.size > 0 {
-    behind = used[..used.size - 1]
-    with_end = reach.lines.filter(((a, b)) => not behind.has(a) and not behind.has(b))
-    expect most_pairs(with_end) == pairs.size
+    // A maximum matching can spare the end, since counting it would allow no more pairs.
+    if used.size > 0 {
+      behind = used[..used.size - 1]
+      with_end = reach.lines.filter(((a, b)) => not behind.has(a) and not behind.has(b))
+      expect most_pairs(with_end) == pairs.size
+    }
   }
 }
 
@@ -198,23 +203,26 @@ test "the computer's answers are told as they were played, until it strays from 
   lesson = teach(meadow, duel)
   if lesson.contains("You could have used") { return }
   order = duel.chain.order
-  pairs = pairs_listed(lesson)
-  var story = List<Text>(), has_strayed = false
-  for at in size_shown(lesson, order)..order.size by 2 {
-    (link, answer) = (order[at], order[at + 1])
-    has_strayed = not pairs.has((min(link, answer), max(link, answer)))
-    if has_strayed {
-      story.push("You linked {letter(link)}, and I strayed from my pairing to {letter(answer)}.")
-      break
+  parts = pairings_told(lesson)
+  for index, part in parts {
+    pairs = pairs_listed(part)
+    var story = List<Text>(), has_strayed = false
+    for at in size_shown(part, order)..order.size by 2 {
+      (link, answer) = (order[at], order[at + 1])
+      has_strayed = not pairs.has((min(link, answer), max(link, answer)))
+      if has_strayed {
+        story.push("You linked {letter(link)}, and I strayed from my pairing to {letter(answer)}.")
+        break
+      }
+
+      story.push("You linked {letter(link)}, so I linked its partner {letter(answer)}.")
     }
 
-    story.push("You linked {letter(link)}, so I linked its partner {letter(answer)}.")
+    if not has_strayed { story.push("That left you nobody within reach.") }
+    told = part.lines().filter(line => line.starts_with("You linked") or line.starts_with("That"))
+    expect told.join("\n") == story.join("\n")
+    expect has_strayed == (index < parts.size - 1 or duel.winner() == :player)
   }
-
-  if not has_strayed { story.push("That left you nobody within reach.") }
-  told = lesson.lines().filter(line => line.starts_with("You linked") or line.starts_with("That"))
-  expect told.join("\n") == story.join("\n")
-  expect has_strayed == (duel.winner() == :player)
 }
 
 // The computer has a pairing just while the player can't force a win, so it takes one up whenever
@@ -242,7 +250,7 @@ test "the lesson tells every pairing that the computer took up, oldest first, as
   for _ in 0..5 {
     var duel = Duel.start(meadow.reach(), opener, :easy, edit rng), held = Map<Int, Pairing>()
     loop {
-      if duel.plan is some(plan) and plan.since == duel.chain.order.size {
+      if duel.plans.last() is some(plan) and plan.since == duel.chain.order.size {
         held[plan.since] = plan.pairing
       }
 
