@@ -1,6 +1,7 @@
 // These tests run the real main on a simulated machine.
 import server/scenarios { CommandResult, becomes_true, run_command, start_command }
 import ./duel { Side }
+import ./reader { line_after }
 
 fn with_game(scene: fn()) { scenarios.run(main, autostart: false, scene) }
 
@@ -209,4 +210,19 @@ test "the lesson shows both pairings of a computer that strayed twice and lost" 
     I slipped at link 6, with D. The way to win was A.
     `
   expect_lesson("--size small --level easy --seed 1631 --first", "pass\npass\nF\nJ\nE\nC", lesson)
+}
+
+// Looking one reply ahead gives away the first three. In the last, no swim keeps the win.
+test "the hint suggests the swim that keeps a win" with scenarios {
+  (arguments, typed, standing, advice) = each(
+    ("--seed 80", "", "me", "G southeast"),
+    ("--seed 481 --first", "", "you", "K west"),
+    ("--size large --seed 19", "pass\n", "me", "A southeast"),
+    ("--size large --seed 0 --first", "", "you", "B east"),
+  )
+  with_game(() => {
+    said = run_command(arguments, input: "{typed}hint\n").stdout
+    expect line_after(said, "As it stands, ")
+      == "the meadow favors {standing}. You might swim {advice}."
+  })
 }
