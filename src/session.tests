@@ -3,6 +3,7 @@ import ./meadow { Scale, Spot }
 import ./plain { can_force_win, legal_links, links_that_win }
 import ./reader { letter, line_after, lines_seen, number, picture_in, seahorses_in }
 import ./samples { forked_meadow }
+import ./swims { after, allowed_moves, can_force_favor }
 
 fn player_first() -> Session {
   var session = Session.start(Warmup(forked_meadow(), :player), :perfect, random.new(1))
@@ -226,6 +227,67 @@ test "the computer swims at its level, and a hint suggests the best swim at any 
   warmup.make(move)
   expect session.take_output().has("I {describe(move)}.")
   expect session.reply("hint").contains("You might {describe(warmup.best_move(edit rng))}.\n")
+}
+
+// The move that a hint suggests here.
+fn hinted_move(warmup: Warmup, level: Level, rng: Rng) -> Move {
+  var session = Session { meadow: warmup.meadow, level, rng, phase: :swimming(warmup) }
+  hint = session.reply("hint")
+  allowed_moves(warmup).first_where(move => hint.contains(" You might {describe(move)}.\n"))
+    else panic("it suggests an allowed move")
+}
+
+// The player swims at random, and the computer at its level. Returns the player's last two turns,
+// since the model is too slow to search from an earlier one.
+fn last_two_turns(scale: Scale, opener: Side, level: Level, edit rng: Rng) -> List<Warmup> {
+  var warmup = Warmup.deal(scale, opener, edit rng), turns = List<Warmup>()
+  while warmup.turn() is some(side) {
+    if side is :player and warmup.turns_left <= 4 { turns.push(warmup) }
+    warmup.make(match side {
+      :player => rng.choice(allowed_moves(warmup)) else panic("passing is always allowed")
+      :computer => warmup.computer_move(level, edit rng)
+    })
+  }
+
+  turns
+}
+
+// Looking one reply ahead is nearly always enough, so this takes more games than would be drawn.
+test "a hint is the swim that looks best one reply ahead, unless that gives away a forced win" {
+  set_time_limit(120s)
+  (scale, opener, level) = (each(Scale.all), each(Side.all), each(Level.all))
+  var rng = random.new(u64(Int(level)))
+  for _ in 0..30 {
+    for warmup in last_two_turns(scale, opener, level, edit rng) {
+      hinted = hinted_move(warmup, level, rng)
+      usual = warmup.best_move(edit rng)
+      if can_force_favor(after(warmup, usual), :player) or not can_force_favor(warmup, :player) {
+        expect hinted == usual
+      } else {
+        expect can_force_favor(after(warmup, hinted), :player)
+      }
+    }
+  }
+}
+
+// Tries every swim of the computer's, and ends with the proved verdict.
+fn do_hints_win(warmup: Warmup, level: Level, rng: Rng) -> Bool {
+  match warmup.turn() {
+    some(:player) => do_hints_win(after(warmup, hinted_move(warmup, level, rng)), level, rng)
+    some(:computer) =>
+      allowed_moves(warmup).all(move => do_hints_win(after(warmup, move), level, rng))
+    none => favored_side(warmup.meadow.reach(), warmup.opener) is :player
+  }
+}
+
+test "a player who can force the chain into their favor does so by following the hints" {
+  set_time_limit(120s)
+  (scale, opener, level) = (each(Scale.all), each(Side.all), each(Level.all))
+  var rng = random.new(u64(3 + Int(level)))
+  for _ in 0..30 {
+    warmup = last_two_turns(scale, opener, level, edit rng)[0]
+    expect do_hints_win(warmup, level, rng) == can_force_favor(warmup, :player)
+  }
 }
 
 // The player in these games knows the chain only from what's said.

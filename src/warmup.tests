@@ -1,5 +1,6 @@
 import ./plain { can_force_win }
 import ./samples { forked_meadow }
+import ./swims { after, allowed_moves }
 
 test "the sides take turns, beginning with the opener" {
   (opener, second) = each((Side.player, Side.computer), (:computer, :player))
@@ -34,26 +35,6 @@ test "the last swim takes the chain whenever one can" (seed: u32) {
   can_take = warmup.outcomes().any(outcome => not can_force_win(outcome.warmup.meadow.reach(), []))
   warmup.make(warmup.computer_move(:perfect, edit rng))
   expect can_force_win(warmup.meadow.reach(), []) == not can_take
-}
-
-// The moves that the rules allow, found without `outcomes`.
-fn allowed_moves(warmup: Warmup) -> List<Move> {
-  var moves: List<Move> = [:pass]
-  for seahorse in 0..warmup.meadow.scale.seahorses {
-    for direction in [Direction.e, :se, :sw, :w, :nw, :ne] {
-      var meadow = copy warmup.meadow
-      meadow.swim(seahorse, direction) catch _ { continue }
-      if not warmup.swimmers.has(seahorse) { moves.push(:swim(seahorse, direction)) }
-    }
-  }
-
-  moves
-}
-
-fn after(warmup: Warmup, move: Move) -> Warmup {
-  var next = warmup
-  next.make(move) catch _ { panic("the move is allowed") }
-  next
 }
 
 test "every allowed move is considered" (scale: Scale, seed: u32) {

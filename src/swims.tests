@@ -1,0 +1,39 @@
+// A slow model of the swims for other tests, which tries every move on a real meadow.
+import ./duel { Side }
+import ./meadow { Direction }
+import ./verdict { pair_count }
+import ./warmup { Move, Warmup }
+
+// The moves that the rules allow, found without `outcomes`.
+pub fn allowed_moves(warmup: Warmup) -> List<Move> {
+  var moves: List<Move> = [:pass]
+  for seahorse in 0..warmup.meadow.scale.seahorses {
+    for direction in [Direction.e, :se, :sw, :w, :nw, :ne] {
+      var meadow = copy warmup.meadow
+      meadow.swim(seahorse, direction) catch _ { continue }
+      if not warmup.swimmers.has(seahorse) { moves.push(:swim(seahorse, direction)) }
+    }
+  }
+
+  moves
+}
+
+pub fn after(warmup: Warmup, move: Move) -> Warmup {
+  var next = warmup
+  next.make(move) catch _ { panic("the move is allowed") }
+  next
+}
+
+// Whether this side can make the chain start in its favor, whatever the other does.
+pub fn can_force_favor(warmup: Warmup, side: Side) -> Bool {
+  mover = warmup.turn() else {
+    is_anyone_left_out = 2 * pair_count(warmup.meadow.reach()) < warmup.meadow.spots.size
+    return is_anyone_left_out == (side == warmup.opener)
+  }
+
+  if mover == side {
+    allowed_moves(warmup).any(move => can_force_favor(after(warmup, move), side))
+  } else {
+    allowed_moves(warmup).all(move => can_force_favor(after(warmup, move), side))
+  }
+}
