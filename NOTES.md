@@ -11,9 +11,6 @@ SPEC.md is a short brief. These are the readings that were chosen where it's sil
   newest end only.
 - **What is "a chain that starts in its favor"?** One that the computer can force a win of, from
   the meadow as it stands after the last swim. Perfect play isn't promised for the swims.
-- **Should the swims be perfect too?** The computer and the hint look one reply ahead. In the medium
-  meadow, that gives away a forced win in about one game in 20: with `--seed 31`, the first hint
-  does. The alternative is to search all the swims that are left.
 - **Should either side be able to win?** The last swim nearly always decides the chain. Of 2,200
   meadows, the side that swims first could force a win in four, and in none of the 1,000 small ones.
   So at full strength, `--first` can hardly be won. The alternative is to deal only meadows that
@@ -28,18 +25,23 @@ SPEC.md is a short brief. These are the readings that were chosen where it's sil
 6. The lesson shows every pairing that the computer took up, in order, and each is the one that it
    really followed.
 7. A swim never loses a seahorse, puts two on one spot or splits the herd.
+8. If I can force the chain to start in my favor, and I follow every swim hint from then on, it does.
+9. Asking for a hint never changes how the computer plays.
 
 ## Other rules that a player would notice
 - Each side has two swims, or three in the large meadow. A seahorse swims only once, and a refused
   swim or link costs no turn.
 - A new herd has a triangle, and can't all be paired up, so it favors the opener until swims change
   that. Herds are even, since the opener wins any odd one.
+- The computer's swims look just one reply ahead, so that a careful player can sometimes outswim it.
+- A swim hint is the swim that the computer would pick at full strength, unless that gives away a
+  win that another move keeps, whatever the computer does. Then it's the first move that keeps it:
+  a pass, or else by letter, and clockwise from east. It comes within two seconds.
 - On 40% of its turns at easy, and 15% at medium, the computer swims at random, or picks a losing
   link in a won chain if there is one.
 - In a lost chain, the computer picks the link that leaves the smallest share of winning replies.
 - In a won chain it keeps to its pairing, even if another link would win sooner.
-- Who the chain favors is announced when it starts. After that, only a hint says who is ahead, and
-  asking for one doesn't change how the computer plays.
+- Who the chain favors is announced when it starts. After that, only a hint says who is ahead.
 - The lesson tells each pairing up to where the computer strayed or won, with one empty line
   between them. If it never had one, the lesson shows one that the player could have used. After
   the last, it names each link that gave away a win.

@@ -37,7 +37,7 @@ In that last game, typing `H e` and then `D ne` leads here, where only one link 
 | `B ne` | swim B one spot: `e`, `se`, `sw`, `w`, `nw` or `ne` |
 | `pass` | skip a swim |
 | `B` | add B to the chain |
-| `hint` | hear who is ahead, and the links that win or a swim worth trying |
+| `hint` | hear who is ahead, and the links that win or a swim that keeps a win if any does |
 | `look`, `help`, `quit` | see the meadow again, read the rules, or leave |
 
 `--level` is `easy`, `medium` or `perfect` (the default). `--size` is `small`, `medium` (the
@@ -103,9 +103,13 @@ only tested:
   and the lesson. Tests read these back from whole games at every size, and compare them with a
   slow model that tries every way to play.
 - Who swims first, how many swims there are, and that the chain starts from the meadow they leave.
-- The swims that the computer makes and that a hint suggests. Both look just one reply ahead, so an
-  early one can give away a forced win.
+- The swims that the computer makes. It looks just one reply ahead, so an early one can give away a
+  forced win.
+- That following the swim hints gets the chain to start in your favor whenever you can force that.
+  Their search is compared with a slow model over your last two swims at every size, and from the
+  first of three in two large meadows.
 - Dealing the herd, the choice of link in a lost chain, and how often the lower levels slip.
 - That the pairs shown are as many as possible.
 
-test/play.py also plays the built program at every size, knowing only what it prints.
+test/play.py also plays the built program at every size, knowing only what it prints, and times
+the slowest hints.

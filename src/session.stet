@@ -275,7 +275,8 @@ fn swim_hint(warmup: Warmup, game_rng: Rng) -> Text {
     :computer => "favors me"
   }
 
-  "{aim}\nAs it stands, the meadow {standing}. You might {describe(warmup.best_move(edit rng))}."
+  advice = describe(warmup.advised_move(edit rng))
+  "{aim}\nAs it stands, the meadow {standing}. You might {advice}."
 }
 
 fn link_hint(duel: Duel) -> Text {

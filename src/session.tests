@@ -216,7 +216,7 @@ test "the swims are made just as they're told, and each hint and verdict is the 
   expect said.contains("I open with") == (opener is :computer)
 }
 
-test "the computer swims at its level, and a hint suggests the best swim at any level" (
+test "the computer swims at its level, and a hint suggests the advised swim at any level" (
   level: Level,
   seed: u32,
 ) {
@@ -226,7 +226,7 @@ test "the computer swims at its level, and a hint suggests the best swim at any 
   move = warmup.computer_move(level, edit rng)
   warmup.make(move)
   expect session.take_output().has("I {describe(move)}.")
-  expect session.reply("hint").contains("You might {describe(warmup.best_move(edit rng))}.\n")
+  expect session.reply("hint").contains("You might {describe(warmup.advised_move(edit rng))}.\n")
 }
 
 // The move that a hint suggests here.

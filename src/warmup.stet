@@ -1,6 +1,7 @@
 // The turns before the chain, in which the two sides move seahorses. The opener goes first.
 import random { Rng }
 import ./duel { Level, Side }
+import ./foresight { Foresight }
 import ./meadow { Direction, Meadow, Scale, has_swum, obstacle_to }
 import ./verdict { pair_count }
 
@@ -75,6 +76,19 @@ pub fn Warmup.best_move(self, edit rng: Rng) -> Move {
   rng.shuffle(edit outcomes)
   best = outcomes.min_by(outcome => (outcome.warmup.risk_for(side), outcome.move is :pass))
   (best else panic("passing is always allowed")).move
+}
+
+// The move that a hint suggests. It's `best_move`, unless that gives away a win that another keeps.
+// The computer doesn't look this far ahead, so that a careful player can sometimes outswim it.
+pub fn Warmup.advised_move(self, edit rng: Rng) -> Move {
+  usual = @best_move(edit rng)
+  var foresight = Foresight(@meadow.scale), outcomes = @outcomes()
+  outcomes.sort_by(outcome => outcome.move != usual)
+  for Outcome { move, warmup } in outcomes {
+    if not foresight.favors_mover(warmup.meadow, warmup.swimmers, warmup.turns_left) { return move }
+  }
+
+  usual
 }
 
 data Outcome { move: Move, warmup: Warmup }

@@ -12,6 +12,7 @@ import random
 import re
 import subprocess
 import threading
+import time
 
 PROMPTS = ("Your swim", "Your link", "Open the chain", "Curious")
 DIRECTIONS = ["e", "se", "sw", "w", "nw", "ne"]
@@ -141,6 +142,14 @@ for size, level, is_first, seed in itertools.product(
         perfect_results.add(has_won)
 
 assert perfect_results == {False, True}, "each side won some games"
+
+# The longest search is from the first turn in the large meadow. These were the slowest of 20,000.
+for seed in (6242, 13995, 16124, 16314):
+    with started(["--size", "large", "--first", "--seed", str(seed)]) as (game, say):
+        say()
+        asked_at = time.monotonic()
+        assert "You might" in say("hint")
+        assert time.monotonic() - asked_at < 2, "a hint comes within two seconds"
 
 # A folder can be opened as standard input, but not read.
 unread = subprocess.run(
