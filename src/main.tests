@@ -226,3 +226,26 @@ test "the hint suggests the swim that keeps a win" with scenarios {
       == "the meadow favors {standing}. You might swim {advice}."
   })
 }
+
+test "the swim that a hint suggests can be typed as it's worded" with scenarios {
+  with_game(() => {
+    said = run_command("--seed 80", input: "hint\nG southeast\n").stdout
+    expect said.contains("You swim G southeast.\nI swim E southeast.\n")
+  })
+}
+
+test "a direction in full gets the replies that its short form does" with scenarios {
+  with_game(() => {
+    played = run_command("--seed 5", input: "H north\nH East\nh west\nd NORTHEAST\nK east\nquit\n")
+    expect played == run_command("--seed 5", input: "H n\nH e\nh w\nd ne\nK e\nquit\n")
+    for reply in [
+      "I need a seahorse's letter and one of e, se, sw, w, nw and ne.",
+      "You swim H east.\nI swim M west.",
+      "That seahorse has had its swim.",
+      "You swim D northeast.",
+      "The swims are over.",
+    ] {
+      expect played.stdout.contains("\n{reply}\n")
+    }
+  })
+}
