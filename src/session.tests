@@ -1,5 +1,5 @@
 import random
-import ./meadow { Scale, Spot }
+import ./meadow { Direction, Scale, Spot }
 import ./plain { can_force_win, legal_links, links_that_win }
 import ./reader { letter, line_after, lines_seen, number, picture_in, seahorses_in }
 import ./samples { forked_meadow }
@@ -142,6 +142,16 @@ table Compass | word: Str   | rows: Int | columns: Int {
 fn swim_told(words: Str) -> (Int, Compass) {
   way = Compass.all.first_where(way => words[2..] == "{way.word}.") else panic("it's a direction")
   (number(words[0]), way)
+}
+
+test "any swim can be typed in the game's own words, in either case, with the short form's effect" {
+  (seahorse, direction) = (each(0..10), each(Direction.all))
+  words = describe(:swim(seahorse, direction)).trim_prefix("swim ")
+  var in_full = if each(true, false) { player_first() } else { forked_chain() }
+  var in_short = copy in_full
+  expect in_full.reply(each(words, words.lower_ascii(), words.upper_ascii()))
+    == in_short.reply("{letter(seahorse)} {direction.name}")
+  expect in_full.phase == in_short.phase
 }
 
 // All that a player knows of the swims, from the first picture and the words since.

@@ -68,9 +68,9 @@ def started(options):
 
 def take_swim(say, follows_hint, rng):
     """Uses up one turn of swimming, and returns the reply."""
-    advice = re.search(r"You might (swim (\w) (north|south)?(\w)\w+|pass)\.", say("hint"))
+    advice = re.search(r"You might (swim (\w \w+)|pass)\.", say("hint"))
     if follows_hint and advice[2]:
-        heard = say(f"{advice[2]} {(advice[3] or '')[:1]}{advice[4]}")
+        heard = say(advice[2])
         assert heard.startswith(f"You {advice[1]}.\n"), f"the hint was to {advice[1]}:\n{heard}"
         return heard
 
