@@ -31,6 +31,8 @@ SPEC.md is a short brief. These are the readings that were chosen where it's sil
 ## Other rules that a player would notice
 - Each side has two swims, or three in the large meadow. A seahorse swims only once, and a refused
   swim or link costs no turn.
+- A direction in full works wherever its short form does, in either case. The prompts and the help
+  name only the short forms.
 - A new herd has a triangle, and can't all be paired up, so it favors the opener until swims change
   that. Herds are even, since the opener wins any odd one.
 - The computer's swims look just one reply ahead, so that a careful player can sometimes outswim it.

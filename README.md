@@ -35,6 +35,7 @@ In that last game, typing `H e` and then `D ne` leads here, where only one link 
 | Type | To |
 |-|-|
 | `B ne` | swim B one spot: `e`, `se`, `sw`, `w`, `nw` or `ne` |
+| `B northeast` | the same, in full: `east`, `southeast`, `southwest`, `west`, `northwest` or `northeast` |
 | `pass` | skip a swim |
 | `B` | add B to the chain |
 | `hint` | hear who is ahead, and the links that win or a swim that keeps a win if any does |

@@ -15,7 +15,8 @@ pub fn parse_command(line: Str, herd_size: Size) -> Command {
     [letter] => :link(seahorse_named(letter, herd_size) else return :unknown)
     [letter, way] => {
       seahorse = seahorse_named(letter, herd_size) else return :unknown
-      :swim(seahorse, Direction.from_name(way) else return :unknown)
+      direction = Direction.all.first_where(known => way == known.name or way == known.in_full)
+      :swim(seahorse, direction else return :unknown)
     }
     else => :unknown
   }
@@ -41,4 +42,5 @@ test "commands are read in either case, with any spacing" {
 
 test "anything else is unknown" {
   expect parse_command(each("k", "k e", "a n", "a e e", "ab", "é"), 10) == :unknown
+  expect parse_command(each("a north", "a south", "a eas", "a north east", "east"), 10) == :unknown
 }
