@@ -1,20 +1,7 @@
 # Notes
 
 ## Open questions about the spec
-SPEC.md is a short brief. These are the readings that were chosen where it's silent.
-
-- **What is "within reach"?** The meadow is a triangular grid, and a seahorse reaches the six spots
-  around it. So lines never cross, and loops of odd length are common.
-- **What is "moving a few of them"?** Each side gets a few swims, of one seahorse by one spot. A
-  swim may not split the herd, or the opener could strand a seahorse and win with it at once.
-- **Where does the chain start?** Whoever swam first opens it, with any seahorse. It grows at its
-  newest end only.
-- **What is "a chain that starts in its favor"?** One that the computer can force a win of, from
-  the meadow as it stands after the last swim. Perfect play isn't promised for the swims.
-- **Should either side be able to win?** The last swim nearly always decides the chain. Of 2,200
-  meadows, the side that swims first could force a win in four, and in none of the 1,000 small ones.
-  So at full strength, `--first` can hardly be won. The alternative is to deal only meadows that
-  the player can win, or to change the rules of the swims.
+None.
 
 ## Rules that must always hold
 1. No seahorse joins the chain twice.
@@ -29,12 +16,21 @@ SPEC.md is a short brief. These are the readings that were chosen where it's sil
 9. Asking for a hint never changes how the computer plays.
 
 ## Other rules that a player would notice
+- The meadow is a triangular grid, and a seahorse reaches the six spots around it. So lines never
+  cross, and loops of odd length are common.
+- A swim moves one seahorse by one spot. It may not split the herd, or the opener could strand a
+  seahorse and win with it at once.
 - Each side has two swims, or three in the large meadow. A seahorse swims only once, and a refused
   swim or link costs no turn.
 - A direction in full works wherever its short form does, in either case. The prompts and the help
   name only the short forms.
+- Whoever swam first opens the chain, with any seahorse. It grows at its newest end only.
+- A chain starts in a side's favor if that side can force a win of it, from the meadow as it stands
+  after the last swim.
 - A new herd has a triangle, and can't all be paired up, so it favors the opener until swims change
   that. Herds are even, since the opener wins any odd one.
+- `--first` has the same rules and meadows, though at full strength it can seldom be won.
+- A seed keeps the game that it plays, given the same options and moves.
 - The computer's swims look just one reply ahead, so that a careful player can sometimes outswim it.
 - A swim hint is the swim that the computer would pick at full strength, unless that gives away a
   win that another move keeps, whatever the computer does. Then it's the first move that keeps it:
@@ -48,5 +44,7 @@ SPEC.md is a short brief. These are the readings that were chosen where it's sil
   between them. If it never had one, the lesson shows one that the player could have used. After
   the last, it names each link that gave away a win.
 - In a picture of the chain, `[B]` is the end, small letters are used, `*` is a link and `#` a pair.
+- A line may be of any length.
+- There's always a verdict. The owner has settled that this needs no proof.
 - The end of input leaves the game quietly, with exit code 0. A bad option exits with 2, and input
   that can't be read with 1.

@@ -43,8 +43,10 @@ In that last game, typing `H e` and then `D ne` leads here, where only one link 
 
 `--level` is `easy`, `medium` or `perfect` (the default). `--size` is `small`, `medium` (the
 default) or `large`, for 10, 14 or 20 seahorses. The computer swims first and opens the chain,
-unless you pass `--first`, which is much the harder side. `--seed` repeats a game that has the same
-options.
+unless you pass `--first`. `--seed` repeats a game that has the same options.
+
+At full strength, `--first` can seldom be won, because the last swim nearly always decides the
+chain, and that swim is the computer's. To go first, add `--level easy` or `--level medium`.
 
 ## What's proved
 The chain, for any lines between any number of seahorses, so for loops of odd length too:
