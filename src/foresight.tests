@@ -1,9 +1,9 @@
 import random
+import ./chain { Chain }
 import ./duel { Side }
 import ./meadow { Direction }
 import ./swims { after, allowed_moves, can_force_favor }
 import ./verdict { judge }
-import ./chain { Chain }
 import ./warmup { Warmup }
 
 fn set_of(spots: [Spot]) -> Spots {

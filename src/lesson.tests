@@ -168,7 +168,7 @@ test "the pairs that are listed and drawn are a maximum matching, and win for th
     used = duel.chain.order[..size_shown(part, duel.chain.order)]
     is_computers_turn = (used.size % 2 == 0) == (opener is :computer)
     expect part.contains("You could have used") == is_computers_turn
-    expect part.contains("You could have used") == (duel.plans.is_empty())
+    expect part.contains("You could have used") == duel.plans.is_empty()
     expect not can_force_win(reach, used)
     expect part.contains("this one from the start:") == (used.is_empty() and is_computers_turn)
     expect part.contains("Before the first link,") == (used.is_empty() and not is_computers_turn)
