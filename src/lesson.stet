@@ -154,6 +154,9 @@ fn slips(duel: Duel) -> List<Slip> {
 
     winning = winning_links(duel.chain.as_it_was(at))
     if winning.is_empty() or winning.has(link) { continue }
+
+    // Another link would have won, and this one didn't.
+    prove is_slip(duel.chain, at)
     found.push(Slip { at, side: duel.side_at(at), winning })
   }
 
