@@ -14,6 +14,9 @@ None.
 7. A swim never loses a seahorse, puts two on one spot or splits the herd.
 8. If I can force the chain to start in my favor, and I follow every swim hint from then on, it does.
 9. Asking for a hint never changes how the computer plays.
+10. After any takebacks, the game goes on exactly as if I had made only the moves that stand.
+11. When `retry` says that I can force a win, I can, and following every hint wins.
+12. The lesson names every swim that gave away a win and no other, and the way it names really wins.
 
 ## Other rules that a player would notice
 - The meadow is a triangular grid, and a seahorse reaches the six spots around it. So lines never
@@ -34,15 +37,25 @@ None.
 - The computer's swims look just one reply ahead, so that a careful player can sometimes outswim it.
 - A swim hint is the swim that the computer would pick at full strength, unless that gives away a
   win that another move keeps, whatever the computer does. Then it's the first move that keeps it:
-  a pass, or else by letter, and clockwise from east. It comes within two seconds.
+  a pass, or else by letter, and clockwise from east.
 - On 40% of its turns at easy, and 15% at medium, the computer swims at random, or picks a losing
   link in a won chain if there is one.
 - In a lost chain, the computer picks the link that leaves the smallest share of winning replies.
 - In a won chain it keeps to its pairing, even if another link would win sooner.
-- Who the chain favors is announced when it starts. After that, only a hint says who is ahead.
+- Who the chain favors is announced when it starts. After that, only a hint or `retry` says who is
+  ahead.
 - The lesson tells each pairing up to where the computer strayed or won, with one empty line
   between them. If it never had one, the lesson shows one that the player could have used. After
-  the last, it names each link that gave away a win.
+  the last, it names each slip of either side's, oldest first, so the swims come before the links.
+- A move is a swim, a pass or a link. It's a slip if its maker could force a win of the game before
+  it, and couldn't after it. Hints and refused lines aren't moves.
+- The lesson numbers the swims from 1, counting both sides' turns and passes. The way to win that it
+  names is the first: a pass, or else by letter, and clockwise from east. A hint may name another.
+- `undo` and `retry` work at every prompt and without limit. Each shows what `look` did on the turn
+  that it goes back to. With nothing to go back to, it says so and asks again.
+- If I lost and a slip of mine stands, the lesson ends by offering a retry. Otherwise it says
+  goodbye, as declining it does. A replayed game offers its own lesson.
+- Every reply comes within two seconds, at every size.
 - In a picture of the chain, `[B]` is the end, small letters are used, `*` is a link and `#` a pair.
 - A line may be of any length.
 - There's always a verdict. The owner has settled that this needs no proof.
