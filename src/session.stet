@@ -28,15 +28,22 @@ const commands = """
 
 type Phase = swimming(Warmup) | linking(Duel) | offering_lesson(Duel) | finished
 
-pub type Session { meadow: Meadow, level: Level, rng: Rng, phase: Phase, unsent: List<Text> = [] }
-  // The game that's played is on the meadow that's shown, and at the level that was chosen.
-  claim match @phase {
-    :swimming(warmup) => warmup.meadow == @meadow and warmup.turn() == :player
-    :linking(duel) => is_played_in(duel, @meadow, @level) and not is_over(duel)
-    :offering_lesson(duel) => is_played_in(duel, @meadow, @level) and is_over(duel)
+// All that a move changes, including the computer's luck.
+data Game { meadow: Meadow, rng: Rng, phase: Phase }
+
+pub type Session { level: Level, game: Game, unsent: List<Text> = [] }
+  claim is_consistent(@game, @level)
+  claim every method { @level == old @level }
+
+// The game that's played is on the meadow that's shown, and at the level that was chosen.
+spec fn is_consistent(game: Game, level: Level) -> Bool {
+  match game.phase {
+    :swimming(warmup) => warmup.meadow == game.meadow and warmup.turn() == :player
+    :linking(duel) => is_played_in(duel, game.meadow, level) and not is_over(duel)
+    :offering_lesson(duel) => is_played_in(duel, game.meadow, level) and is_over(duel)
     :finished => true
   }
-  claim every method { @level == old @level }
+}
 
 spec fn is_played_in(duel: Duel, meadow: Meadow, level: Level) -> Bool {
   is_reach_of(meadow, duel.chain.reach) and duel.level == level
@@ -78,51 +85,51 @@ spec fn is_one_round_later(before: Warmup, after: Phase) -> Bool {
 pub fn Session.start(warmup: Warmup, level: Level, rng: Rng) -> Session {
   claim result.level == level
 
-  var session = Session { meadow: warmup.meadow, level, rng, phase: :finished }
+  var session = Session { level, game: Game { meadow: warmup.meadow, rng, phase: :finished } }
   session.say("{rules}\nType help for the commands.")
   session.continue_swims(warmup)
   session
 }
 
-pub fn Session.is_finished(self) -> Bool { @phase is :finished }
+pub fn Session.is_finished(self) -> Bool { @game.phase is :finished }
 
 // Returns what has been said since the last call.
 pub fn Session.take_output(edit self) -> List<Text> { replace(edit @unsent, []) }
 
 pub fn Session.hear(edit self, line: Str) {
-  spec typed = parse_command(line, old @meadow.spots.size)
-  spec was_in_play = old @phase is :swimming(_) | :linking(_)
+  spec typed = parse_command(line, old @game.meadow.spots.size)
+  spec was_in_play = old @game.phase is :swimming(_) | :linking(_)
 
   // Quitting cuts a game short, and nothing else does.
-  claim if was_in_play { (@phase is :finished) == (typed is :quit) }
+  claim if was_in_play { (@game.phase is :finished) == (typed is :quit) }
 
   // Any other line that isn't a legal move leaves the game as it was, and the computer's luck too.
-  claim if was_in_play and typed is not :quit and not is_legal_move(old @phase, typed) {
-    @phase == old @phase and @meadow == old @meadow and @rng == old @rng
+  claim if was_in_play and typed is not :quit and not is_legal_move(old @game.phase, typed) {
+    @game == old @game
   }
 
   // A legal swim or a pass costs one turn, and the seahorse ends up where it was sent.
-  claim if old @phase is :swimming(warmup) and is_legal_move(old @phase, typed) {
-    is_one_round_later(warmup, @phase)
+  claim if old @game.phase is :swimming(warmup) and is_legal_move(old @game.phase, typed) {
+    is_one_round_later(warmup, @game.phase)
       and if typed is :swim(seahorse, direction) {
-        @meadow.spots[seahorse] == warmup.meadow.spots[seahorse].toward(direction)
+        @game.meadow.spots[seahorse] == warmup.meadow.spots[seahorse].toward(direction)
       }
   }
 
   // A legal link is always taken, and no link is made for the player.
-  claim if typed is :link(link) and is_legal_move(old @phase, typed) {
-    (order_in(old @phase) + [link]).is_prefix_of(order_in(@phase))
-      and order_in(@phase).size <= order_in(old @phase).size + 2
+  claim if typed is :link(link) and is_legal_move(old @game.phase, typed) {
+    (order_in(old @game.phase) + [link]).is_prefix_of(order_in(@game.phase))
+      and order_in(@game.phase).size <= order_in(old @game.phase).size + 2
   }
 
-  command = parse_command(line, @meadow.spots.size)
-  match (command, copy @phase) {
+  command = parse_command(line, @game.meadow.spots.size)
+  match (command, copy @game.phase) {
     (_, :finished) => {}
     (:quit, _) => @finish()
     (:help, _) => @say_and_ask("{rules}\n\n{commands}")
     (:look, _) => @look()
     (_, :offering_lesson(duel)) => @offer_lesson(duel, line)
-    (:hint, :swimming(warmup)) => @say_and_ask(swim_hint(warmup, @rng))
+    (:hint, :swimming(warmup)) => @say_and_ask(swim_hint(warmup, @game.rng))
     (:hint, :linking(duel)) => @say_and_ask(link_hint(duel))
     (:swim(seahorse, direction), :swimming(warmup)) => @swim(warmup, :swim(seahorse, direction))
     (:pass, :swimming(warmup)) => @swim(warmup, :pass)
@@ -164,14 +171,14 @@ fn describe(move: Move) -> Text {
 // Takes the computer's swim if it's due, and starts the chain after the last one.
 fn Session.continue_swims(edit self, take warmup: Warmup) {
   if warmup.turn() == :computer {
-    move = warmup.computer_move(@level, edit @rng)
+    move = warmup.computer_move(@level, edit @game.rng)
     warmup.make(move) catch _ { panic("the computer picks among the legal moves") }
     @say("I {describe(move)}.")
   }
 
   if warmup.turn() is none { return @start_chain(warmup.meadow, warmup.opener) }
-  @meadow = warmup.meadow
-  @phase = :swimming(warmup)
+  @game.meadow = warmup.meadow
+  @game.phase = :swimming(warmup)
   @look()
 }
 
@@ -181,15 +188,15 @@ fn Session.start_chain(edit self, meadow: Meadow, opener: Side) {
     :computer => "The swims are over. The chain starts in my favor."
   })
 
-  duel = Duel.start(meadow.reach(), opener, @level, edit @rng)
+  duel = Duel.start(meadow.reach(), opener, @level, edit @game.rng)
   if duel.chain.order.first() is some(first) { @say("I open with {name(first)}.") }
-  @meadow = meadow
-  @phase = phase_of(duel)
+  @game.meadow = meadow
+  @game.phase = phase_of(duel)
   @look()
 }
 
 fn Session.link(edit self, take duel: Duel, seahorse: Int) {
-  proved require is_played_in(duel, @meadow, @level)
+  proved require is_played_in(duel, @game.meadow, @level)
 
   if not duel.chain.can_add(seahorse) {
     reason = if duel.chain.is_free(seahorse) { "out of reach" } else { "already in the chain" }
@@ -197,10 +204,10 @@ fn Session.link(edit self, take duel: Duel, seahorse: Int) {
   }
 
   answer_at = duel.chain.order.size + 1
-  duel.play(seahorse, edit @rng)
+  duel.play(seahorse, edit @game.rng)
   @say("You link {name(seahorse)}.")
   if duel.chain.order.get(answer_at) is some(answer) { @say("I link {name(answer)}.") }
-  @phase = phase_of(duel)
+  @game.phase = phase_of(duel)
   @look()
 }
 
@@ -210,20 +217,20 @@ fn phase_of(duel: Duel) -> Phase {
 
 fn Session.offer_lesson(edit self, duel: Duel, answer: Str) {
   is_curious = parse_consent(answer) else return @ask()
-  if is_curious { @say("{lesson.teach(@meadow, duel)}\n") }
+  if is_curious { @say("{lesson.teach(@game.meadow, duel)}\n") }
   @finish()
 }
 
 fn Session.finish(edit self) {
   @say("The seahorses drift away. Goodbye!")
-  @phase = :finished
+  @game.phase = :finished
 }
 
 fn Session.look(edit self) {
-  match copy @phase {
-    :swimming(_) => @show(picture.of_meadow(@meadow))
+  match copy @game.phase {
+    :swimming(_) => @show(picture.of_meadow(@game.meadow))
     :linking(duel) | :offering_lesson(duel) => {
-      @show(picture.of_chain(@meadow, duel.chain))
+      @show(picture.of_chain(@game.meadow, duel.chain))
       if not duel.chain.order.is_empty() { @say("Chain: {names(duel.chain.order, "-")}") }
       if duel.winner() is some(side) { @say(outcome(side)) }
     }
@@ -234,7 +241,7 @@ fn Session.look(edit self) {
 }
 
 fn Session.ask(edit self) {
-  match @phase {
+  match @game.phase {
     :swimming(warmup) => @say(swim_prompt(warmup))
     :linking(duel) => @say(link_prompt(duel))
     :offering_lesson(_) => @say("Curious about the pairing behind it? Type yes or no.")

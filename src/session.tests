@@ -66,7 +66,7 @@ test "the verdict that's announced is the model's" (opener: Side, level: Level, 
   var rng = random.new(seed)
   var session = Session.start(Warmup.deal(:small, opener, edit rng), level, rng)
   said = session.reply("pass") + session.reply("pass")
-  is_players = can_force_win(session.meadow.reach(), []) == (opener is :player)
+  is_players = can_force_win(session.game.meadow.reach(), []) == (opener is :player)
   expect said.contains("starts in your favor") == is_players
   expect said.contains("starts in my favor") == not is_players
 }
@@ -125,7 +125,7 @@ test "look, help and quit work at every stage of a game" {
     if answer.starts_with("You ") { said = answer }
   }
 
-  expect session.phase is :offering_lesson(_)
+  expect session.game.phase is :offering_lesson(_)
 }
 
 // As a player would read the picture, with north at the top.
@@ -151,7 +151,7 @@ test "any swim can be typed in the game's own words, in either case, with the sh
   var in_short = copy in_full
   expect in_full.reply(each(words, words.lower_ascii(), words.upper_ascii()))
     == in_short.reply("{letter(seahorse)} {direction.name}")
-  expect in_full.phase == in_short.phase
+  expect in_full.game.phase == in_short.game.phase
 }
 
 // All that a player knows of the swims, from the first picture and the words since.
@@ -217,7 +217,7 @@ test "the swims are made just as they're told, and each hint and verdict is the 
   }
 
   seen.listen(said)
-  expect session.meadow == seen.meadow()
+  expect session.game.meadow == seen.meadow()
   expect seen.turns.size == 2 * scale.swims_each and seen.turns[0] == opener
   expect seen.turns.chunks_by(side => side).size == seen.turns.size
   is_players = can_force_win(seen.meadow().reach(), []) == (opener is :player)
@@ -241,7 +241,11 @@ test "the computer swims at its level, and a hint suggests the advised swim at a
 
 // The move that a hint suggests here.
 fn hinted_move(warmup: Warmup, level: Level, rng: Rng) -> Move {
-  var session = Session { meadow: warmup.meadow, level, rng, phase: :swimming(warmup) }
+  var session = Session {
+    level,
+    game: Game { meadow: warmup.meadow, rng, phase: :swimming(warmup) },
+  }
+
   hint = session.reply("hint")
   allowed_moves(warmup).first_where(move => hint.contains(" You might {describe(move)}.\n"))
     else panic("it suggests an allowed move")
@@ -310,7 +314,7 @@ test "every prompt, hint, refusal and result of a chain is the model's" (
   var rng = random.new(seed), order = List<Int>()
   meadow = Meadow.scatter(scale, edit rng)
   reach = meadow.reach()
-  var session = Session { meadow, level, rng, phase: :finished }
+  var session = Session { level, game: Game { meadow, rng, phase: :finished } }
   session.start_chain(meadow, opener)
   var said = session.take_output().join("\n")
   loop {
@@ -349,7 +353,7 @@ test "every prompt, hint, refusal and result of a chain is the model's" (
   is_player_stuck = (order.size % 2 == 0) == (opener is :player)
   expect said.contains("You cannot extend the chain. I win!") == is_player_stuck
   expect said.contains("I cannot extend the chain. You win!") == not is_player_stuck
-  :offering_lesson(duel) = copy session.phase else panic("the game is over")
+  :offering_lesson(duel) = copy session.game.phase else panic("the game is over")
   expect duel.chain.order == order
   expect session.reply("yes").starts_with(lesson.teach(meadow, duel))
 }
