@@ -2,7 +2,16 @@
 import ./meadow { Direction }
 import ./picture { seahorse_named }
 
-pub type Command = link(Int) | swim(Int, Direction) | pass | hint | look | help | quit | unknown
+pub type Command =
+  | link(Int)
+  | swim(Int, Direction)
+  | pass
+  | hint
+  | undo
+  | look
+  | help
+  | quit
+  | unknown
 
 pub fn parse_command(line: Str, herd_size: Size) -> Command {
   lower = line.lower_ascii()
@@ -10,6 +19,7 @@ pub fn parse_command(line: Str, herd_size: Size) -> Command {
     [] | ["look"] => :look
     ["pass"] => :pass
     ["hint"] => :hint
+    ["undo"] => :undo
     ["help"] | ["?"] => :help
     ["quit"] => :quit
     [letter] => :link(seahorse_named(letter, herd_size) else return :unknown)
@@ -37,6 +47,7 @@ test "commands are read in either case, with any spacing" {
   expect parse_command("E e", 10) == :swim(4, :e)
   expect parse_command("Q", 20) == :link(16)
   expect parse_command("Quit", 20) == :quit
+  expect parse_command(" UNDO ", 20) == :undo
   expect parse_command("", 10) == :look
 }
 

@@ -1,6 +1,7 @@
 // Draws the meadow as lines of ASCII.
 import ./chain { Chain }
 import ./meadow { Meadow, Spot }
+import ./warmup { Move }
 
 const letters = "ABCDEFGHIJKLMNOPQRSTUVWXYZ"
 
@@ -15,6 +16,13 @@ pub fn alternatives(seahorses: [Int]) -> Text {
   if seahorses.size <= 1 { return names(seahorses) }
   last = seahorses.size - 1
   "{names(seahorses[..last], ", ")} or {name(seahorses[last])}"
+}
+
+pub fn swim_name(move: Move) -> Text {
+  match move {
+    :swim(seahorse, direction) => "{name(seahorse)} {direction.in_full}"
+    :pass => "a pass"
+  }
 }
 
 // The number of the seahorse with this letter, in either case.

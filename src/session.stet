@@ -5,7 +5,7 @@ import ./command { Command, parse_command, parse_consent }
 import ./duel { Duel, Level, Side, favored_side }
 import ./lesson
 import ./meadow { Meadow, Obstacle, is_reach_of }
-import ./picture { alternatives, name, names }
+import ./picture { alternatives, name, names, swim_name }
 import ./verdict { winning_links }
 import ./warmup { AlreadySwam, Move, Warmup, is_allowed }
 
@@ -20,6 +20,7 @@ const commands = """
   pass    skip your swim
   B       add B to the chain
   hint    ask who is ahead, and what to play
+  undo    take back your last move
   look    show the meadow again
   quit    leave the game
   A seahorse swims only once, and may not split the herd. Whoever swims first
@@ -31,8 +32,19 @@ type Phase = swimming(Warmup) | linking(Duel) | offering_lesson(Duel) | finished
 // All that a move changes, including the computer's luck.
 data Game { meadow: Meadow, rng: Rng, phase: Phase }
 
-pub type Session { level: Level, game: Game, unsent: List<Text> = [] }
+type Play = swim(Move) | link(Int)
+
+// A move of the player's, with the game as it was when they were asked for it.
+data Turn { before: Game, play: Play }
+
+pub type Session {
+  level: Level,
+  game: Game,
+  turns: List<Turn> = [],  // Those whose moves stand, oldest first.
+  unsent: List<Text> = [],
+}
   claim is_consistent(@game, @level)
+  claim every turn in @turns { is_consistent(turn.before, @level) and is_legal_turn(turn) }
   claim every method { @level == old @level }
 
 // The game that's played is on the meadow that's shown, and at the level that was chosen.
@@ -71,6 +83,29 @@ spec fn is_legal_move(phase: Phase, command: Command) -> Bool {
   }
 }
 
+spec fn command_for(play: Play) -> Command {
+  match play {
+    :swim(:swim(seahorse, direction)) => :swim(seahorse, direction)
+    :swim(:pass) => :pass
+    :link(link) => :link(link)
+  }
+}
+
+spec fn is_legal_turn(turn: Turn) -> Bool {
+  is_legal_move(turn.before.phase, command_for(turn.play))
+}
+
+spec fn is_unchanged(before: Session, after: Session) -> Bool {
+  after.game == before.game and after.turns == before.turns
+}
+
+// The game is just as it was before this turn's move, and only the earlier moves stand.
+spec fn is_back_at(before: Session, at: Int, after: Session) -> Bool {
+  0 <= at < before.turns.size
+    and after.game == before.turns[at].before
+    and after.turns == before.turns[..at]
+}
+
 // Each side has had one more swim. If that was the last, the side that swam first opens the chain.
 spec fn is_one_round_later(before: Warmup, after: Phase) -> Bool {
   match after {
@@ -103,9 +138,31 @@ pub fn Session.hear(edit self, line: Str) {
   // Quitting cuts a game short, and nothing else does.
   claim if was_in_play { (@game.phase is :finished) == (typed is :quit) }
 
-  // Any other line that isn't a legal move leaves the game as it was, and the computer's luck too.
-  claim if was_in_play and typed is not :quit and not is_legal_move(old @game.phase, typed) {
-    @game == old @game
+  // Any other line that isn't a legal move or a takeback leaves the game as it was, and the
+  // computer's luck too.
+  claim if was_in_play
+      and typed is not :quit | :undo
+      and not is_legal_move(old @game.phase, typed) {
+    is_unchanged(old self, self)
+  }
+
+  // Each legal move is kept, with the game that it was made in, and nothing else is.
+  claim if is_legal_move(old @game.phase, typed) {
+    @turns.last() is some(turn)
+      and @turns == old @turns + [turn]
+      and turn.before == old @game
+      and command_for(turn.play) == typed
+  } else {
+    @turns.is_prefix_of(old @turns)
+  }
+
+  // At every prompt, undo puts back the game that the latest of them was made in.
+  claim if typed is :undo and old @game.phase is not :finished {
+    if (old @turns).is_empty() {
+      is_unchanged(old self, self)
+    } else {
+      is_back_at(old self, old @turns.size - 1, self)
+    }
   }
 
   // A legal swim or a pass costs one turn, and the seahorse ends up where it was sent.
@@ -128,6 +185,7 @@ pub fn Session.hear(edit self, line: Str) {
     (:quit, _) => @finish()
     (:help, _) => @say_and_ask("{rules}\n\n{commands}")
     (:look, _) => @look()
+    (:undo, _) => @undo()
     (_, :offering_lesson(duel)) => @offer_lesson(duel, line)
     (:hint, :swimming(warmup)) => @say_and_ask(swim_hint(warmup, @game.rng))
     (:hint, :linking(duel)) => @say_and_ask(link_hint(duel))
@@ -151,6 +209,7 @@ fn Session.swim(edit self, take warmup: Warmup, move: Move) {
     return
   }
 
+  @turns.push(Turn { before: @game, play: :swim(move) })
   @say("You {describe(move)}.")
   @continue_swims(warmup)
 }
@@ -162,10 +221,7 @@ table objection(obstacle: Obstacle) -> Str {
 }
 
 fn describe(move: Move) -> Text {
-  match move {
-    :swim(seahorse, direction) => "swim {name(seahorse)} {direction.in_full}"
-    :pass => "pass"
-  }
+  if move is :pass { "pass" } else { "swim {swim_name(move)}" }
 }
 
 // Takes the computer's swim if it's due, and starts the chain after the last one.
@@ -203,6 +259,7 @@ fn Session.link(edit self, take duel: Duel, seahorse: Int) {
     return @say_and_ask("{name(seahorse)} is {reason}.")
   }
 
+  @turns.push(Turn { before: @game, play: :link(seahorse) })
   answer_at = duel.chain.order.size + 1
   duel.play(seahorse, edit @game.rng)
   @say("You link {name(seahorse)}.")
@@ -213,6 +270,25 @@ fn Session.link(edit self, take duel: Duel, seahorse: Int) {
 
 fn phase_of(duel: Duel) -> Phase {
   if duel.winner() is none { :linking(duel) } else { :offering_lesson(duel) }
+}
+
+fn Session.undo(edit self) {
+  latest = @turns.last() else return @say_and_ask("There's nothing to take back.")
+  @say("You take back {play_name(latest.play)}.")
+  @go_back_to(@turns.size - 1)
+}
+
+fn Session.go_back_to(edit self, at: Size) {
+  @game = @turns[at].before
+  @turns.truncate(at)
+  @look()
+}
+
+fn play_name(play: Play) -> Text {
+  match play {
+    :swim(move) => swim_name(move)
+    :link(seahorse) => "link {name(seahorse)}"
+  }
 }
 
 fn Session.offer_lesson(edit self, duel: Duel, answer: Str) {

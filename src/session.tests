@@ -77,7 +77,18 @@ test "whatever is typed gets a reply" (opener: Side, level: Level, seed: u32, no
   for junk in noise {
     for _ in 0..20 {
       letter = name(rng.below(11))
-      lines = [junk, letter, letter, "{letter} e", "{letter} nw", "pass", "help", "look", "hint"]
+      lines = [
+        junk,
+        letter,
+        letter,
+        "{letter} e",
+        "{letter} nw",
+        "pass",
+        "help",
+        "look",
+        "hint",
+        "undo",
+      ]
       if session.is_finished() { return }
       expect not session.reply(lines[rng.below(lines.size)]).is_empty()
     }
@@ -357,3 +368,82 @@ test "every prompt, hint, refusal and result of a chain is the model's" (
   expect duel.chain.order == order
   expect session.reply("yes").starts_with(lesson.teach(meadow, duel))
 }
+
+test "undo takes back a move and the answer to it, as far back as the first turn" {
+  var session = player_first()
+  first = session.reply("look")
+  _ = session.reply("c w") + session.reply("hint") + session.reply("c e")
+  second = session.reply("look")
+  opening = session.reply("pass")
+  third = session.reply("look")
+  expect opening.ends_with(third) and session.reply("a").starts_with("You link A.")
+  expect session.reply("undo") == "You take back link A.\n{third}"
+  expect session.reply("Undo") == "You take back a pass.\n{second}"
+  expect session.reply("UNDO") == "You take back C west.\n{first}"
+  expect session.reply("undo")
+    == "There's nothing to take back.\nYour swim (2 left). Type one like \"B ne\", or pass."
+}
+
+fn dealt(scale: Scale, opener: Side, level: Level, seed: u32) -> Session {
+  var rng = random.new(seed)
+  var session = Session.start(Warmup.deal(scale, opener, edit rng), level, rng)
+  _ = session.take_output()
+  session
+}
+
+// A legal move as it's typed, and as the game should name it.
+data Choice { line: Text, name: Text }
+
+fn Session.random_choice(self, edit rng: Rng) -> Choice? {
+  if @game.phase is :linking(duel) {
+    link = letter(try rng.choice(legal_links(duel.chain.reach, duel.chain.order)))
+    return Choice { line: link, name: "link {link}" }
+  }
+
+  :swimming(warmup) = @game.phase else return none
+  :swim(seahorse, direction) = try rng.choice(allowed_moves(warmup))
+    else return Choice { line: "pass", name: "a pass" }
+
+  words = "{letter(seahorse)} {Compass.all[Int(direction)].word}"
+  Choice { line: words, name: words }
+}
+
+// Each item of `straight` is a session that has heard the moves that stand, up to that one, and no
+// other line.
+test "after any takebacks, the game goes on as if only the moves that stand had been made" (
+  scale: Scale,
+  opener: Side,
+  level: Level,
+  seed: u32,
+) {
+  var session = dealt(scale, opener, level, seed), rng = random.new(u64(seed) + 1)
+  var straight: List<Session> = [session], standing = List<Choice>()
+  for _ in 0..16 {
+    var expected = copy straight[standing.size]
+    if rng.below(4) > 0 and session.random_choice(edit rng) is some(choice) {
+      expect session.reply(choice.line) == expected.reply(choice.line)
+      straight.push(expected)
+      standing.push(choice)
+    } else if standing.pop() is some(choice) {
+      straight.truncate(standing.size + 1)
+      var earlier = copy straight[standing.size]
+      expect session.reply("undo") == "You take back {choice.name}.\n{earlier.reply("look")}"
+    } else {
+      expect session.reply("undo") == "There's nothing to take back.\n{expected.prompt()}"
+    }
+
+    // A search for a hint from the first turns of the large meadow would take most of the time.
+    aside = if standing.size > 0 and rng.below(4) == 0 { "hint" } else { "z" }
+    var unasked = copy straight[standing.size]
+    expect session.reply(aside) == unasked.reply(aside)
+  }
+
+  var expected = copy straight[standing.size]
+  while session.random_choice(edit rng) is some(choice) {
+    expect session.reply(choice.line) == expected.reply(choice.line)
+  }
+
+  expect session.reply("yes") == expected.reply("yes")
+}
+
+fn Session.prompt(edit self) -> Text { @reply("look").lines().last() else panic("it always asks") }
