@@ -3,8 +3,9 @@ import ./chain { Chain }
 import ./duel { Duel, Plan, Side, is_players_turn }
 import ./meadow { Meadow }
 import ./pairing { Pairing, beats_mover, mover_wins }
-import ./picture { alternatives, name, names }
+import ./picture { alternatives, name, names, swim_name }
 import ./verdict { are_winning_links, judge, winning_links }
+import ./warmup { Swim }
 
 const principle = """
   The trick is a maximum matching: as many separate pairs as the lines allow.
@@ -12,7 +13,7 @@ const principle = """
   link a seahorse that some maximum matching of the unused ones leaves out.
   """
 
-pub fn teach(meadow: Meadow, duel: Duel) -> Text {
+pub fn teach(swims: [Swim], meadow: Meadow, duel: Duel) -> Text {
   require duel.winner() is not none
 
   story = if duel.plans.is_empty() {
@@ -21,7 +22,7 @@ pub fn teach(meadow: Meadow, duel: Duel) -> Text {
     duel.plans.map(plan => computers_pairing(meadow, duel, plan)).join("\n\n")
   }
 
-  "\n{story}\n\n{turning_points(duel)}\n\n{principle}"
+  "\n{story}\n\n{turning_points(swims, duel)}\n\n{principle}"
 }
 
 fn computers_pairing(meadow: Meadow, duel: Duel, plan: Plan) -> Text {
@@ -111,13 +112,34 @@ fn exhibit(meadow: Meadow, chain: Chain, pairing: Pairing) -> Text {
   "\n{picture.of_chain(meadow, chain, pairs)}\n\nPairs: {listed}\n{remark}"
 }
 
-fn turning_points(duel: Duel) -> Text {
-  lines = slips(duel).map(slip => {
+fn turning_points(swims: [Swim], duel: Duel) -> Text {
+  lines = swim_slips_told(swims) + link_slips_told(duel)
+  if lines.is_empty() {
+    return "Nobody slipped: the winner could force it from the first swim."
+  }
+
+  lines.join("\n")
+}
+
+fn swim_slips_told(swims: [Swim]) -> List<Text> {
+  var lines = List<Text>()
+  for at, Swim { before, move } in swims {
+    way = before.missed_win(move) else continue
+    side = before.turn() else panic("it was someone's swim")
+    lines.push(
+      "{subject(side)} slipped at swim {at + 1}, with {swim_name(move)}."
+        + " One way to win was {swim_name(way)}."
+    )
+  }
+
+  lines
+}
+
+fn link_slips_told(duel: Duel) -> List<Text> {
+  slips(duel).map(slip => {
     "{subject(slip.side)} slipped at link {slip.at + 1}, with {name(duel.chain.order[slip.at])}."
       + " The way to win was {alternatives(slip.winning)}."
   })
-
-  if lines.is_empty() { "Nobody slipped: the swims decided this chain." } else { lines.join("\n") }
 }
 
 table subject(side: Side) -> Str {

@@ -9,7 +9,7 @@ fn lesson_after(links: [Int]) -> Text {
   var rng = random.new(1)
   var duel = Duel.start(forked_meadow().reach(), :player, :perfect, edit rng)
   for link in links { duel.play(link, edit rng) }
-  teach(forked_meadow(), duel)
+  teach([], forked_meadow(), duel)
 }
 
 const computers_lesson = `
@@ -66,7 +66,7 @@ test "after any game, the pairs shown are a maximum matching, and the slips are 
   reach = meadow.reach()
   var duel = Duel.start(reach, opener, level, edit rng)
   while rng.choice(duel.chain.choices()) is some(link) { duel.play(link, edit rng) }
-  lesson = teach(meadow, duel)
+  lesson = teach([], meadow, duel)
   order = duel.chain.order
   for at in 0..order.size {
     is_slip = can_force_win(reach, order[..at]) and can_force_win(reach, order[..at + 1])
@@ -109,7 +109,7 @@ test "each slip is put down to the side that made it, with the links that would 
   seed: u32,
 ) {
   (meadow, duel) = finished_game(scale, opener, level, seed)
-  lesson = teach(meadow, duel)
+  lesson = teach([], meadow, duel)
   var slip_count = 0
   for at, link in duel.chain.order {
     winning = links_that_win(duel.chain.reach, duel.chain.order[..at])
@@ -162,7 +162,7 @@ test "the pairs that are listed and drawn are a maximum matching, and win for th
   seed: u32,
 ) {
   (meadow, duel) = finished_game(scale, opener, level, seed)
-  lesson = teach(meadow, duel)
+  lesson = teach([], meadow, duel)
   reach = meadow.reach()
   for part in pairings_told(lesson) {
     used = duel.chain.order[..size_shown(part, duel.chain.order)]
@@ -200,7 +200,7 @@ test "the computer's answers are told as they were played, until it strays from 
   seed: u32,
 ) {
   (meadow, duel) = finished_game(scale, opener, level, seed)
-  lesson = teach(meadow, duel)
+  lesson = teach([], meadow, duel)
   if lesson.contains("You could have used") { return }
   order = duel.chain.order
   parts = pairings_told(lesson)
@@ -257,7 +257,7 @@ test "the lesson tells every pairing that the computer took up, oldest first, as
       duel.play(rng.choice(duel.chain.choices()) else break, edit rng)
     }
 
-    told = pairings_told(teach(meadow, duel)).filter(part => not part.starts_with("I never"))
+    told = pairings_told(teach([], meadow, duel)).filter(part => not part.starts_with("I never"))
     expect told.map(part => size_shown(part, duel.chain.order)) == sizes_when_taken_up(duel)
     for part in told {
       pairing = held.get(size_shown(part, duel.chain.order)) else panic("it was taken up then")

@@ -7,7 +7,7 @@ import ./lesson
 import ./meadow { Meadow, Obstacle, is_reach_of }
 import ./picture { alternatives, name, names, swim_name }
 import ./verdict { winning_links }
-import ./warmup { AlreadySwam, Move, Warmup, is_allowed }
+import ./warmup { AlreadySwam, Move, Swim, Warmup, is_allowed }
 
 const rules = """
   Seahorses joined by a line can reach each other. First we take turns moving a
@@ -30,7 +30,12 @@ const commands = """
 type Phase = swimming(Warmup) | linking(Duel) | offering_lesson(Duel) | finished
 
 // All that a move changes, including the computer's luck.
-data Game { meadow: Meadow, rng: Rng, phase: Phase }
+data Game {
+  meadow: Meadow,
+  rng: Rng,
+  phase: Phase,
+  swims: List<Swim> = [],  // Both sides', oldest first.
+}
 
 type Play = swim(Move) | link(Int)
 
@@ -199,7 +204,8 @@ pub fn Session.hear(edit self, line: Str) {
   }
 }
 
-fn Session.swim(edit self, take warmup: Warmup, move: Move) {
+fn Session.swim(edit self, before: Warmup, move: Move) {
+  var warmup = before
   warmup.make(move) catch e {
     @say_and_ask(match e {
       AlreadySwam(_) => "That seahorse has had its swim."
@@ -210,6 +216,7 @@ fn Session.swim(edit self, take warmup: Warmup, move: Move) {
   }
 
   @turns.push(Turn { before: @game, play: :swim(move) })
+  @game.swims.push(Swim { before, move })
   @say("You {describe(move)}.")
   @continue_swims(warmup)
 }
@@ -228,6 +235,7 @@ fn describe(move: Move) -> Text {
 fn Session.continue_swims(edit self, take warmup: Warmup) {
   if warmup.turn() == :computer {
     move = warmup.computer_move(@level, edit @game.rng)
+    @game.swims.push(Swim { before: warmup, move })
     warmup.make(move) catch _ { panic("the computer picks among the legal moves") }
     @say("I {describe(move)}.")
   }
@@ -293,7 +301,7 @@ fn play_name(play: Play) -> Text {
 
 fn Session.offer_lesson(edit self, duel: Duel, answer: Str) {
   is_curious = parse_consent(answer) else return @ask()
-  if is_curious { @say("{lesson.teach(@game.meadow, duel)}\n") }
+  if is_curious { @say("{lesson.teach(@game.swims, @game.meadow, duel)}\n") }
   @finish()
 }
 

@@ -3,7 +3,7 @@ import ./meadow { Direction, Scale, Spot }
 import ./plain { can_force_win, legal_links, links_that_win }
 import ./reader { letter, line_after, lines_seen, number, picture_in, seahorses_in }
 import ./samples { forked_meadow }
-import ./swims { after, allowed_moves, can_force_favor }
+import ./swims { after, allowed_moves, can_force_favor, is_slip }
 
 fn player_first() -> Session {
   var session = Session.start(Warmup(forked_meadow(), :player), :perfect, random.new(1))
@@ -366,7 +366,7 @@ test "every prompt, hint, refusal and result of a chain is the model's" (
   expect said.contains("I cannot extend the chain. You win!") == not is_player_stuck
   :offering_lesson(duel) = copy session.game.phase else panic("the game is over")
   expect duel.chain.order == order
-  expect session.reply("yes").starts_with(lesson.teach(meadow, duel))
+  expect session.reply("yes").starts_with(lesson.teach([], meadow, duel))
 }
 
 test "undo takes back a move and the answer to it, as far back as the first turn" {
@@ -401,11 +401,8 @@ fn Session.random_choice(self, edit rng: Rng) -> Choice? {
   }
 
   :swimming(warmup) = @game.phase else return none
-  :swim(seahorse, direction) = try rng.choice(allowed_moves(warmup))
-    else return Choice { line: "pass", name: "a pass" }
-
-  words = "{letter(seahorse)} {Compass.all[Int(direction)].word}"
-  Choice { line: words, name: words }
+  move = try rng.choice(allowed_moves(warmup))
+  Choice { line: name_of(move).trim_prefix("a "), name: name_of(move) }
 }
 
 // Each item of `straight` is a session that has heard the moves that stand, up to that one, and no
@@ -447,3 +444,71 @@ test "after any takebacks, the game goes on as if only the moves that stand had 
 }
 
 fn Session.prompt(edit self) -> Text { @reply("look").lines().last() else panic("it always asks") }
+
+// The swims and passes that were told, by either side.
+fn moves_told(said: Str) -> List<Move> {
+  said.lines().filter_map(line => {
+    rest = try (line.strip_prefix("I ") else line.strip_prefix("You "))
+    if rest == "pass." { return Move.pass }
+    (seahorse, way) = swim_told(try rest.strip_prefix("swim "))
+    :swim(seahorse, Direction.all[Int(way)])
+  })
+}
+
+fn name_of(move: Move) -> Text {
+  :swim(seahorse, direction) = move else return "a pass"
+  "{letter(seahorse)} {Compass.all[Int(direction)].word}"
+}
+
+// Plays at random to the end of the chain, and returns what was said.
+fn Session.play_out(edit self, edit rng: Rng) -> Text {
+  var said = ""
+  while @random_choice(edit rng) is some(choice) { said.add("{@reply(choice.line)}\n") }
+  said
+}
+
+// Compares a whole game's lesson with the model, which knows the swims only from what was said.
+fn expect_models_slips(scale: Scale, opener: Side, level: Level, seed: u32) {
+  var rng = random.new(seed)
+  var warmup = Warmup.deal(scale, opener, edit rng)
+  var session = Session.start(warmup, level, rng), expected = ""
+  for at, move in moves_told(session.play_out(edit rng)) {
+    maker = warmup.turn() else panic("there's a swim left")
+    if is_slip(warmup, move) {
+      way = allowed_moves(warmup).first_where(way => can_force_favor(after(warmup, way), maker))
+        else panic("some move keeps a win")
+      expected.add("{if maker is :player { "You" } else { "I" }} slipped at swim {at + 1}, ")
+      expected.add("with {name_of(move)}. One way to win was {name_of(way)}.\n")
+    }
+
+    warmup.make(move)
+  }
+
+  expect warmup.turn() is none
+  lesson = session.reply("yes")
+  for line in lesson.lines() {
+    if line.contains(" slipped at link ") { expected.add("{line}\n") }
+  }
+
+  if expected.is_empty() {
+    expected = "Nobody slipped: the winner could force it from the first swim.\n"
+  }
+
+  expect lesson.contains("\n\n{expected}\nThe trick is")
+  expect lesson.count(" slipped") == expected.lines().size
+}
+
+test "the lesson names just the swims that gave away a win, each with the first move that kept it" (
+  is_small: Bool,
+  opener: Side,
+  level: Level,
+  seed: u32,
+) {
+  expect_models_slips(if is_small { :small } else { :medium }, opener, level, seed)
+}
+
+// The model is slow over six swims. With the seed 484, the first swim of all can give away a win.
+test "the lesson names the swims that gave away a win in the large meadow" {
+  set_time_limit(120s)
+  expect_models_slips(:large, each(Side.all), :easy, 484)
+}

@@ -37,3 +37,9 @@ pub fn can_force_favor(warmup: Warmup, side: Side) -> Bool {
     allowed_moves(warmup).all(move => can_force_favor(after(warmup, move), side))
   }
 }
+
+// The move gives away a win that its maker could force.
+pub fn is_slip(warmup: Warmup, move: Move) -> Bool {
+  maker = warmup.turn() else panic("there's a swim left")
+  can_force_favor(warmup, maker) and not can_force_favor(after(warmup, move), maker)
+}

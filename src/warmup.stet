@@ -18,6 +18,9 @@ pub type Warmup {
 }
   claim @swimmers.all_distinct(seahorse => seahorse)
 
+// A swim or a pass that was made, with the position that it was made in.
+pub data Swim { before: Warmup, move: Move }
+
 pub fn Warmup.new(meadow: Meadow, opener: Side) -> Warmup {
   Warmup { meadow, opener, turns_left: 2 * meadow.scale.swims_each }
 }
@@ -82,13 +85,21 @@ pub fn Warmup.best_move(self, edit rng: Rng) -> Move {
 // The computer doesn't look this far ahead, so that a careful player can sometimes outswim it.
 pub fn Warmup.advised_move(self, edit rng: Rng) -> Move {
   usual = @best_move(edit rng)
+  @missed_win(usual) else usual
+}
+
+// If this legal move gives away a forced win, returns the first move that would keep it: a pass, or
+// else by letter, and clockwise from east.
+pub fn Warmup.missed_win(self, chosen: Move) -> Move? {
   var foresight = Foresight(@meadow.scale), outcomes = @outcomes()
-  outcomes.sort_by(outcome => outcome.move != usual)
+  outcomes.sort_by(outcome => outcome.move != chosen)
   for Outcome { move, warmup } in outcomes {
-    if not foresight.favors_mover(warmup.meadow, warmup.swimmers, warmup.turns_left) { return move }
+    if not foresight.favors_mover(warmup.meadow, warmup.swimmers, warmup.turns_left) {
+      return if move == chosen { none } else { move }
+    }
   }
 
-  usual
+  none
 }
 
 data Outcome { move: Move, warmup: Warmup }
