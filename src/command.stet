@@ -8,6 +8,7 @@ pub type Command =
   | pass
   | hint
   | undo
+  | retry
   | look
   | help
   | quit
@@ -20,6 +21,7 @@ pub fn parse_command(line: Str, herd_size: Size) -> Command {
     ["pass"] => :pass
     ["hint"] => :hint
     ["undo"] => :undo
+    ["retry"] => :retry
     ["help"] | ["?"] => :help
     ["quit"] => :quit
     [letter] => :link(seahorse_named(letter, herd_size) else return :unknown)
@@ -48,6 +50,7 @@ test "commands are read in either case, with any spacing" {
   expect parse_command("Q", 20) == :link(16)
   expect parse_command("Quit", 20) == :quit
   expect parse_command(" UNDO ", 20) == :undo
+  expect parse_command("Retry", 20) == :retry
   expect parse_command("", 10) == :look
 }
 

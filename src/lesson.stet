@@ -4,7 +4,7 @@ import ./duel { Duel, Plan, Side, is_players_turn }
 import ./meadow { Meadow }
 import ./pairing { Pairing, beats_mover, mover_wins }
 import ./picture { alternatives, name, names, swim_name }
-import ./verdict { are_winning_links, judge, winning_links }
+import ./verdict { are_winning_links, gives_away_win, judge, winning_links }
 import ./warmup { Swim }
 
 const principle = """
@@ -174,12 +174,10 @@ fn slips(duel: Duel) -> List<Slip> {
       if is_slip(duel.chain, earlier) { found.any(slip => slip.at == earlier) }
     }
 
-    winning = winning_links(duel.chain.as_it_was(at))
-    if winning.is_empty() or winning.has(link) { continue }
-
-    // Another link would have won, and this one didn't.
-    prove is_slip(duel.chain, at)
-    found.push(Slip { at, side: duel.side_at(at), winning })
+    before = duel.chain.as_it_was(at)
+    if gives_away_win(before, link) {
+      found.push(Slip { at, side: duel.side_at(at), winning: winning_links(before) })
+    }
   }
 
   found

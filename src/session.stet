@@ -5,8 +5,9 @@ import ./command { Command, parse_command, parse_consent }
 import ./duel { Duel, Level, Side, favored_side }
 import ./lesson
 import ./meadow { Meadow, Obstacle, is_reach_of }
+import ./pairing { mover_wins }
 import ./picture { alternatives, name, names, swim_name }
-import ./verdict { winning_links }
+import ./verdict { gives_away_win, winning_links }
 import ./warmup { AlreadySwam, Move, Swim, Warmup, is_allowed }
 
 const rules = """
@@ -21,6 +22,7 @@ const commands = """
   B       add B to the chain
   hint    ask who is ahead, and what to play
   undo    take back your last move
+  retry   go back to your last slip
   look    show the meadow again
   quit    leave the game
   A seahorse swims only once, and may not split the herd. Whoever swims first
@@ -111,6 +113,25 @@ spec fn is_back_at(before: Session, at: Int, after: Session) -> Bool {
     and after.turns == before.turns[..at]
 }
 
+// The player could force a win before this turn's link, and the computer could after it.
+spec fn is_link_slip(turn: Turn) -> Bool {
+  (:linking(duel), :link(link)) = (turn.before.phase, turn.play) else return false
+  mover_wins(duel.chain.reach, duel.chain.order)
+    and mover_wins(duel.chain.reach, duel.chain.order + [link])
+}
+
+// No link that gave away a win is passed over, and if it goes back to a link, that one did.
+spec fn is_retried(before: Session, after: Session) -> Bool {
+  at = after.turns.size
+  if at == before.turns.size {
+    is_unchanged(before, after) and every turn in before.turns { not is_link_slip(turn) }
+  } else {
+    is_back_at(before, at, after)
+      and (before.turns[at].play is :swim(_) or is_link_slip(before.turns[at]))
+      and every later in at + 1..before.turns.size { not is_link_slip(before.turns[later]) }
+  }
+}
+
 // Each side has had one more swim. If that was the last, the side that swam first opens the chain.
 spec fn is_one_round_later(before: Warmup, after: Phase) -> Bool {
   match after {
@@ -146,7 +167,7 @@ pub fn Session.hear(edit self, line: Str) {
   // Any other line that isn't a legal move or a takeback leaves the game as it was, and the
   // computer's luck too.
   claim if was_in_play
-      and typed is not :quit | :undo
+      and typed is not :quit | :undo | :retry
       and not is_legal_move(old @game.phase, typed) {
     is_unchanged(old self, self)
   }
@@ -170,6 +191,8 @@ pub fn Session.hear(edit self, line: Str) {
     }
   }
 
+  claim if typed is :retry and old @game.phase is not :finished { is_retried(old self, self) }
+
   // A legal swim or a pass costs one turn, and the seahorse ends up where it was sent.
   claim if old @game.phase is :swimming(warmup) and is_legal_move(old @game.phase, typed) {
     is_one_round_later(warmup, @game.phase)
@@ -191,6 +214,7 @@ pub fn Session.hear(edit self, line: Str) {
     (:help, _) => @say_and_ask("{rules}\n\n{commands}")
     (:look, _) => @look()
     (:undo, _) => @undo()
+    (:retry, _) => @retry()
     (_, :offering_lesson(duel)) => @offer_lesson(duel, line)
     (:hint, :swimming(warmup)) => @say_and_ask(swim_hint(warmup, @game.rng))
     (:hint, :linking(duel)) => @say_and_ask(link_hint(duel))
@@ -284,6 +308,25 @@ fn Session.undo(edit self) {
   latest = @turns.last() else return @say_and_ask("There's nothing to take back.")
   @say("You take back {play_name(latest.play)}.")
   @go_back_to(@turns.size - 1)
+}
+
+fn Session.retry(edit self) {
+  at = @last_slip() else return @say_and_ask("You haven't given away a win.")
+  @say("Back to before {play_name(@turns[at].play)}. You can force a win from here.")
+  @go_back_to(at)
+}
+
+fn Session.last_slip(self) -> Size? { @turns.find_last_where(turn => turn.is_slip()) }
+
+fn Turn.is_slip(self) -> Bool {
+  proved require is_legal_turn(self)
+  claim if @play is :link(_) { result == is_link_slip(self) }
+
+  match (@before.phase, @play) {
+    (:swimming(warmup), :swim(move)) => warmup.missed_win(move) is not none
+    (:linking(duel), :link(link)) => gives_away_win(duel.chain, link)
+    else => panic("only a legal move is kept")
+  }
 }
 
 fn Session.go_back_to(edit self, at: Size) {

@@ -88,6 +88,7 @@ test "whatever is typed gets a reply" (opener: Side, level: Level, seed: u32, no
         "look",
         "hint",
         "undo",
+        "retry",
       ]
       if session.is_finished() { return }
       expect not session.reply(lines[rng.below(lines.size)]).is_empty()
@@ -421,6 +422,18 @@ test "after any takebacks, the game goes on as if only the moves that stand had 
       expect session.reply(choice.line) == expected.reply(choice.line)
       straight.push(expected)
       standing.push(choice)
+    } else if rng.below(2) == 0 {
+      // Which slip it goes back to has a test of its own.
+      said = session.reply("retry")
+      if session.turns.size == standing.size {
+        expect said == "You haven't given away a win.\n{expected.prompt()}"
+      } else {
+        slip = standing.split_off(session.turns.size)[0]
+        straight.truncate(standing.size + 1)
+        var earlier = copy straight[standing.size]
+        expect said
+          == "Back to before {slip.name}. You can force a win from here.\n{earlier.reply("look")}"
+      }
     } else if standing.pop() is some(choice) {
       straight.truncate(standing.size + 1)
       var earlier = copy straight[standing.size]
@@ -511,4 +524,71 @@ test "the lesson names just the swims that gave away a win, each with the first 
 test "the lesson names the swims that gave away a win in the large meadow" {
   set_time_limit(120s)
   expect_models_slips(:large, each(Side.all), :easy, 484)
+}
+
+// Whether the legal move on this line gives away a win, by the slow models.
+fn Session.would_slip(self, choice: Choice) -> Bool {
+  if @game.phase is :linking(duel) {
+    return can_force_win(duel.chain.reach, duel.chain.order)
+      and can_force_win(duel.chain.reach, duel.chain.order + [number(choice.line[0])])
+  }
+
+  :swimming(warmup) = @game.phase else panic("the game is in play")
+  move = allowed_moves(warmup).first_where(move => name_of(move) == choice.name)
+  is_slip(warmup, move else panic("it's a legal move"))
+}
+
+// Types what each hint suggests, in a copy of the game.
+fn Session.is_won_by_hints(self) -> Bool {
+  var session = copy self
+  loop {
+    hint = session.reply("hint")
+    line = if line_after(hint, "You can force a win with ") is some(links) {
+      links[..1]
+    } else {
+      (_, some(advice)) = hint.cut_text(" You might ") else return false
+      advice.cut('.').0.trim_prefix("swim ")
+    }
+
+    said = session.reply(line)
+    expect said.starts_with("You ")
+    if said.contains(" win!\n") { return said.contains("You win!") }
+  }
+}
+
+test "retry goes back through just the player's slips, latest first, and the hints win from each" (
+  is_small: Bool,
+  opener: Side,
+  level: Level,
+  seed: u32,
+) {
+  var session = dealt(if is_small { :small } else { :medium }, opener, level, seed)
+  var rng = random.new(u64(seed) + 1), replies = List<Text>()
+  while session.random_choice(edit rng) is some(choice) {
+    if session.would_slip(choice) {
+      shown = session.reply("look")
+      replies.push("Back to before {choice.name}. You can force a win from here.\n{shown}")
+    }
+
+    _ = session.reply(choice.line)
+  }
+
+  for reply in replies.reversed() {
+    expect session.reply("retry") == reply
+    expect session.is_won_by_hints()
+  }
+
+  refusal = session.reply("retry")
+  expect refusal == "You haven't given away a win.\n{session.prompt()}"
+}
+
+// Too many swims are left there for the model, but the end of the game shows who was right.
+test "following the hints wins after a retry in the large meadow" (
+  opener: Side,
+  level: Level,
+  seed: u32,
+) {
+  var session = dealt(:large, opener, level, seed), rng = random.new(u64(seed) + 1)
+  _ = session.play_out(edit rng)
+  while session.reply("retry").starts_with("Back to before ") { expect session.is_won_by_hints() }
 }

@@ -45,6 +45,15 @@ pub fn winning_links(chain: Chain) -> List<Int> {
   links
 }
 
+// The mover could force a win before this link, and the other side could after it.
+pub fn gives_away_win(chain: Chain, link: Int) -> Bool {
+  proved require is_legal(chain.reach, chain.order, link)
+  claim result
+    == (mover_wins(chain.reach, chain.order) and mover_wins(chain.reach, chain.order + [link]))
+
+  judge(chain) is :wins(_, _) and judge(chain.extended(link)) is :wins(_, _)
+}
+
 fn pairing_against_mover(chain: Chain) -> Pairing? {
   claim if result is some(pairing) { beats_mover(pairing, chain.reach, chain.order) }
   claim if result is not none { not mover_wins(chain.reach, chain.order) }
