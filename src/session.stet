@@ -29,7 +29,12 @@ const commands = """
   also opens the chain, with any seahorse.
   """
 
-type Phase = swimming(Warmup) | linking(Duel) | offering_lesson(Duel) | finished
+type Phase =
+  | swimming(Warmup)
+  | linking(Duel)
+  | offering_lesson(Duel)
+  | offering_retry(Duel)
+  | finished
 
 // All that a move changes, including the computer's luck.
 data Game {
@@ -60,6 +65,7 @@ spec fn is_consistent(game: Game, level: Level) -> Bool {
     :swimming(warmup) => warmup.meadow == game.meadow and warmup.turn() == :player
     :linking(duel) => is_played_in(duel, game.meadow, level) and not is_over(duel)
     :offering_lesson(duel) => is_played_in(duel, game.meadow, level) and is_over(duel)
+    :offering_retry(duel) => is_played_in(duel, game.meadow, level) and duel.winner() == :computer
     :finished => true
   }
 }
@@ -75,7 +81,7 @@ spec fn is_over(duel: Duel) -> Bool {
 // The chain so far, once it has started.
 spec fn order_in(phase: Phase) -> [Int] {
   match phase {
-    :linking(duel) | :offering_lesson(duel) => duel.chain.order
+    :linking(duel) | :offering_lesson(duel) | :offering_retry(duel) => duel.chain.order
     :swimming(_) | :finished => []
   }
 }
@@ -139,7 +145,7 @@ spec fn is_one_round_later(before: Warmup, after: Phase) -> Bool {
       warmup.turns_left == before.turns_left - 2 and warmup.opener == before.opener
     :linking(duel) | :offering_lesson(duel) =>
       before.turns_left <= 2 and duel.opener == before.opener
-    :finished => false
+    :offering_retry(_) | :finished => false
   }
 }
 
@@ -216,6 +222,7 @@ pub fn Session.hear(edit self, line: Str) {
     (:undo, _) => @undo()
     (:retry, _) => @retry()
     (_, :offering_lesson(duel)) => @offer_lesson(duel, line)
+    (_, :offering_retry(_)) => @offer_retry(line)
     (:hint, :swimming(warmup)) => @say_and_ask(swim_hint(warmup, @game.rng))
     (:hint, :linking(duel)) => @say_and_ask(link_hint(duel))
     (:swim(seahorse, direction), :swimming(warmup)) => @swim(warmup, :swim(seahorse, direction))
@@ -344,8 +351,16 @@ fn play_name(play: Play) -> Text {
 
 fn Session.offer_lesson(edit self, duel: Duel, answer: Str) {
   is_curious = parse_consent(answer) else return @ask()
-  if is_curious { @say("{lesson.teach(@game.swims, @game.meadow, duel)}\n") }
-  @finish()
+  if not is_curious { return @finish() }
+  @say("{lesson.teach(@game.swims, @game.meadow, duel)}\n")
+  if duel.winner() == :player or @last_slip() is none { return @finish() }
+  @game.phase = :offering_retry(duel)
+  @ask()
+}
+
+fn Session.offer_retry(edit self, answer: Str) {
+  is_willing = parse_consent(answer) else return @ask()
+  if is_willing { @retry() } else { @finish() }
 }
 
 fn Session.finish(edit self) {
@@ -356,7 +371,7 @@ fn Session.finish(edit self) {
 fn Session.look(edit self) {
   match copy @game.phase {
     :swimming(_) => @show(picture.of_meadow(@game.meadow))
-    :linking(duel) | :offering_lesson(duel) => {
+    :linking(duel) | :offering_lesson(duel) | :offering_retry(duel) => {
       @show(picture.of_chain(@game.meadow, duel.chain))
       if not duel.chain.order.is_empty() { @say("Chain: {names(duel.chain.order, "-")}") }
       if duel.winner() is some(side) { @say(outcome(side)) }
@@ -372,6 +387,7 @@ fn Session.ask(edit self) {
     :swimming(warmup) => @say(swim_prompt(warmup))
     :linking(duel) => @say(link_prompt(duel))
     :offering_lesson(_) => @say("Curious about the pairing behind it? Type yes or no.")
+    :offering_retry(_) => @say("Try again from your last slip? Type yes or no.")
     :finished => {}
   }
 }

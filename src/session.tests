@@ -592,3 +592,52 @@ test "following the hints wins after a retry in the large meadow" (
   _ = session.play_out(edit rng)
   while session.reply("retry").starts_with("Back to before ") { expect session.is_won_by_hints() }
 }
+
+const retry_offer = "Try again from your last slip? Type yes or no."
+const goodbye = "The seahorses drift away. Goodbye!"
+
+// The player slips with H, loses and hears the lesson.
+fn taught_loser() -> Session {
+  var session = forked_chain()
+  for line in "h a e g yes".words() { _ = session.reply(line) }
+  session
+}
+
+test "at the offer of another try, yes does what retry does, and no says goodbye" {
+  var agreed = taught_loser(), retried = taught_loser(), declined = taught_loser()
+  said = agreed.reply(each("yes", " Y "))
+  expect said.starts_with("Back to before link H. You can force a win from here.\n")
+  expect said == retried.reply("retry") and agreed.reply("c") == retried.reply("c")
+  expect declined.reply(each("no", "N")) == goodbye and declined.is_finished()
+}
+
+test "other lines work there as they do at the offer of the lesson, but repeat the new question" {
+  line = each("", "look", "help", "hint", "pass", "a", "a e", "maybe", "undo", "retry", "quit")
+  var taught = taught_loser(), untaught = forked_chain()
+  for link in "h a e g".words() { _ = untaught.reply(link) }
+  expect taught.reply(line) == untaught.reply(line)
+    .replace("Curious about the pairing behind it? Type yes or no.", retry_offer)
+}
+
+test "a replayed game offers its own lesson, and another try if it's lost again" {
+  var session = taught_loser()
+  for line in "yes h a e".words() { _ = session.reply(line) }
+  expect session.reply("g").ends_with("Curious about the pairing behind it? Type yes or no.")
+  expect session.reply("yes").ends_with("\n\n{retry_offer}")
+}
+
+test "another try is offered just when a lesson blames a player who lost" (
+  scale: Scale,
+  opener: Side,
+  level: Level,
+  seed: u32,
+) {
+  var session = dealt(scale, opener, level, seed), rng = random.new(u64(seed) + 1)
+  has_lost = session.play_out(edit rng).contains("I win!")
+  var incurious = copy session
+  expect incurious.reply("no") == goodbye and incurious.is_finished()
+  lesson = session.reply("yes")
+  is_offered = has_lost and lesson.contains("You slipped")
+  expect lesson.ends_with("leaves out.\n\n{if is_offered { retry_offer } else { goodbye }}")
+  expect session.is_finished() == not is_offered
+}

@@ -14,7 +14,7 @@ import subprocess
 import threading
 import time
 
-PROMPTS = ("Your swim", "Your link", "Open the chain", "Curious")
+PROMPTS = ("Your swim", "Your link", "Open the chain", "Curious", "Try again")
 DIRECTIONS = ["e", "se", "sw", "w", "nw", "ne"]
 SWIMS_EACH = {"small": 2, "medium": 2, "large": 3}
 SECONDS_PER_GAME = 30  # A game takes well under one.
@@ -85,6 +85,16 @@ def take_swim(say, follows_hint, rng):
     return heard
 
 
+def win_by_hints(say, heard):
+    """Holds a retry to its word."""
+    assert heard.startswith("Back to before ") and "You can force a win from here." in heard, heard
+    while "Curious" not in heard:
+        advice = re.search(r"(?:You might swim|You might|force a win with) ([^.,]+?)(?:[.,]| or )", say("hint"))
+        heard = say(advice[1])
+
+    assert "You win!" in heard, heard
+
+
 def play(game, say, size, is_first, seed):
     """Returns whether the chain started in the player's favor, and whether the player won."""
     rng = random.Random(seed)
@@ -124,7 +134,14 @@ def play(game, say, size, is_first, seed):
     has_won = (len(chain) % 2 == 1) == is_first
     assert not legal(chain) and f"Chain: {'-'.join(chain)}\n" in heard, heard
     assert ("You win!" if has_won else "I win!") in heard, heard
-    assert "Pairs:" in say("yes") and game.wait() == 0
+    lesson = say("yes")
+    assert "Pairs:" in lesson, lesson
+    assert ("Try again" in lesson) == ("You slipped" in lesson and not has_won), lesson
+    if "Try again" in lesson:
+        win_by_hints(say, say("yes"))
+        assert say("yes").endswith("Goodbye!\n")
+
+    assert game.wait() == 0
     return is_favored, has_won
 
 
