@@ -66,6 +66,13 @@ def started(options):
         game.wait()
 
 
+def promptly(say, line):
+    asked_at = time.monotonic()
+    heard = say(line)
+    assert time.monotonic() - asked_at < 2, f"the reply to {line} comes within two seconds"
+    return heard
+
+
 def take_swim(say, follows_hint, rng):
     """Uses up one turn of swimming, and returns the reply."""
     advice = re.search(r"You might (swim (\w \w+)|pass)\.", say("hint"))
@@ -89,8 +96,8 @@ def win_by_hints(say, heard):
     """Holds a retry to its word."""
     assert heard.startswith("Back to before ") and "You can force a win from here." in heard, heard
     while "Curious" not in heard:
-        advice = re.search(r"(?:You might swim|You might|force a win with) ([^.,]+?)(?:[.,]| or )", say("hint"))
-        heard = say(advice[1])
+        advice = re.search(r"You might (?:swim )?(.+)\.|You can force a win with (\w)", say("hint"))
+        heard = say(advice[1] or advice[2])
 
     assert "You win!" in heard, heard
 
@@ -163,10 +170,15 @@ assert perfect_results == {False, True}, "each side won some games"
 # The longest search is from the first turn in the large meadow. These were the slowest of 20,000.
 for seed in (6242, 13995, 16124, 16314):
     with started(["--size", "large", "--first", "--seed", str(seed)]) as (game, say):
-        say()
-        asked_at = time.monotonic()
-        assert "You might" in say("hint")
-        assert time.monotonic() - asked_at < 2, "a hint comes within two seconds"
+        heard = say()
+        assert "You might" in promptly(say, "hint")
+
+        # The game is lost from the start, so retry and the lesson have to search back that far.
+        while "Curious" not in heard:
+            within_reach = re.search(r"Within reach: (\w)", heard)
+            heard = say("pass" if "Your swim" in heard else within_reach[1] if within_reach else "A")
+        assert promptly(say, "retry").startswith("You haven't given away a win.")
+        assert "Nobody slipped" in promptly(say, "yes")
 
 # A folder can be opened as standard input, but not read.
 unread = subprocess.run(
