@@ -56,7 +56,7 @@ pub type Session {
   unsent: List<Text> = [],
 }
   claim is_consistent(@game, @level)
-  claim every turn in @turns { is_consistent(turn.before, @level) and is_legal_turn(turn) }
+  claim every turn in @turns { is_consistent(turn.before, @level) and is_in_place(turn) }
   claim every method { @level == old @level }
 
 // The game that's played is on the meadow that's shown, and at the level that was chosen.
@@ -104,8 +104,13 @@ spec fn command_for(play: Play) -> Command {
   }
 }
 
-spec fn is_legal_turn(turn: Turn) -> Bool {
-  is_legal_move(turn.before.phase, command_for(turn.play))
+// A swim was made during the swims, and a link where the chain allowed it.
+spec fn is_in_place(turn: Turn) -> Bool {
+  match (turn.before.phase, turn.play) {
+    (:swimming(_), :swim(_)) => true
+    (:linking(duel), :link(link)) => is_legal(duel.chain.reach, duel.chain.order, link)
+    else => false
+  }
 }
 
 spec fn is_unchanged(before: Session, after: Session) -> Bool {
@@ -236,6 +241,8 @@ pub fn Session.hear(edit self, line: Str) {
 }
 
 fn Session.swim(edit self, before: Warmup, move: Move) {
+  proved require @game.phase == :swimming(before)
+
   var warmup = before
   warmup.make(move) catch e {
     @say_and_ask(match e {
@@ -291,7 +298,7 @@ fn Session.start_chain(edit self, meadow: Meadow, opener: Side) {
 }
 
 fn Session.link(edit self, take duel: Duel, seahorse: Int) {
-  proved require is_played_in(duel, @game.meadow, @level)
+  proved require @game.phase == :linking(duel)
 
   if not duel.chain.can_add(seahorse) {
     reason = if duel.chain.is_free(seahorse) { "out of reach" } else { "already in the chain" }
@@ -326,7 +333,7 @@ fn Session.retry(edit self) {
 fn Session.last_slip(self) -> Size? { @turns.find_last_where(turn => turn.is_slip()) }
 
 fn Turn.is_slip(self) -> Bool {
-  proved require is_legal_turn(self)
+  proved require is_in_place(self)
   claim if @play is :link(_) { result == is_link_slip(self) }
 
   match (@before.phase, @play) {
@@ -350,6 +357,8 @@ fn play_name(play: Play) -> Text {
 }
 
 fn Session.offer_lesson(edit self, duel: Duel, answer: Str) {
+  proved require @game.phase == :offering_lesson(duel)
+
   is_curious = parse_consent(answer) else return @ask()
   if not is_curious { return @finish() }
   @say("{lesson.teach(@game.swims, @game.meadow, duel)}\n")
