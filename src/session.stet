@@ -170,6 +170,7 @@ pub fn Session.take_output(edit self) -> List<Text> { replace(edit @unsent, []) 
 
 pub fn Session.hear(edit self, line: Str) {
   spec typed = parse_command(line, old @game.meadow.spots.size)
+  spec consent = parse_consent(line)
   spec was_in_play = old @game.phase is :swimming(_) | :linking(_)
 
   // Quitting cuts a game short, and nothing else does.
@@ -202,7 +203,16 @@ pub fn Session.hear(edit self, line: Str) {
     }
   }
 
+  // Retry works at every prompt too, and a yes to the offer of another try does the same.
   claim if typed is :retry and old @game.phase is not :finished { is_retried(old self, self) }
+  claim if old @game.phase is :offering_retry(_) and typed is :unknown and consent == true {
+    is_retried(old self, self)
+  }
+
+  // A question after the game stays open until it's answered, or the player goes back or quits.
+  claim if not was_in_play and typed is not :quit | :undo | :retry and consent is none {
+    is_unchanged(old self, self)
+  }
 
   // A legal swim or a pass costs one turn, and the seahorse ends up where it was sent.
   claim if old @game.phase is :swimming(warmup) and is_legal_move(old @game.phase, typed) {
