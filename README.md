@@ -32,6 +32,25 @@ In that last game, typing `H e` and then `D ne` leads here, where only one link 
     Chain: J
     Your link. Within reach: F G I K
 
+If you pick the wrong one, you get a second chance. Here `>` marks what you type, and the pictures
+are left out:
+
+    > F
+    You link F.
+    I link B.
+    Chain: J-F-B
+    Your link. Within reach: D E
+    > retry
+    Back to before link F. You can force a win from here.
+    Chain: J
+    Your link. Within reach: F G I K
+    > hint
+    You can force a win with K.
+
+A *slip* is a swim, a pass or a link that gives away a win that could have been forced. The lesson
+names both sides' slips, and if you lost after one of yours, it offers another try. `undo` and
+`retry` work at every prompt, as often as you like, and what you take back leaves no trace.
+
 | Type | To |
 |-|-|
 | `B ne` | swim B one spot: `e`, `se`, `sw`, `w`, `nw` or `ne` |
@@ -39,6 +58,8 @@ In that last game, typing `H e` and then `D ne` leads here, where only one link 
 | `pass` | skip a swim |
 | `B` | add B to the chain |
 | `hint` | hear who is ahead, and the links that win or a swim that keeps a win if any does |
+| `undo` | take back your last move, and whatever the computer did after it |
+| `retry` | go back to just before your last slip |
 | `look`, `help`, `quit` | see the meadow again, read the rules, or leave |
 
 `--level` is `easy`, `medium` or `perfect` (the default). `--size` is `small`, `medium` (the
@@ -71,8 +92,16 @@ Your turn, once your line has been read as a command:
 - A legal link is always taken, and no link is made for you.
 - A legal swim takes that seahorse where you sent it. It costs one turn, as a pass does, and the
   side that swam first opens the chain.
-- Only `quit` cuts a game short. Anything else, such as a refused move or a hint, costs no turn and
-  changes neither the game nor how the computer will play.
+- Only `quit` cuts a game short. Anything else but a takeback, such as a refused move or a hint,
+  costs no turn and changes neither the game nor how the computer will play.
+
+Takebacks, at any prompt, once your line has been read as a command:
+
+- `undo` puts the game back exactly as it was before your latest move that stands, including the
+  computer's luck and what the lesson will draw on. With no such move, it changes nothing.
+- `retry` changes nothing, or else puts the game back as exactly, to before a move of yours.
+- It never passes over a link that gave away a win. If it goes back to before a link, that link gave
+  one away, so you can force a win from there. Which swims gave one away is only tested.
 
 The lesson:
 
@@ -82,7 +111,7 @@ The lesson:
   the partner of yours.
 - If the computer never had a pairing, there's one that would have won for you, and the lesson takes
   it from the first moment that one would have.
-- The slips that it finds are just the links that gave away a win, each with the side that made it
+- The slips that it finds in the chain are just the links that gave away a win, each with the side that made it
   and the links that would have won.
 
 These proofs stop short of the text. Reading a line is only tested, and so is whether the verdict,
@@ -111,8 +140,14 @@ only tested:
 - That following the swim hints gets the chain to start in your favor whenever you can force that.
   Their search is compared with a slow model over your last two swims at every size, and from the
   first of three in two large meadows.
+- Which swims were slips, for the lesson and for `retry`, and the way to win that's named. They come
+  from the same search. Lessons are compared with the slow model in random small and medium games,
+  and in two large ones. At every size, following the hints after a `retry` has to win.
+- When the lesson offers another try, and that what's printed after a takeback is what a game of
+  just the standing moves prints.
+- That every reply comes within two seconds.
 - Dealing the herd, the choice of link in a lost chain, and how often the lower levels slip.
 - That the pairs shown are as many as possible.
 
 test/play.py also plays the built program at every size, knowing only what it prints, and times
-the slowest hints.
+hints, retries and lessons in the meadows whose search is slowest.
