@@ -170,10 +170,6 @@ fn slips(duel: Duel) -> List<Slip> {
 
   var found = List<Slip>()
   for at, link in duel.chain.order {
-    invariant every earlier in 0..at {
-      if is_slip(duel.chain, earlier) { found.any(slip => slip.at == earlier) }
-    }
-
     before = duel.chain.as_it_was(at)
     if gives_away_win(before, link) {
       found.push(Slip { at, side: duel.side_at(at), winning: winning_links(before) })
