@@ -252,6 +252,12 @@ pub fn Session.hear(edit self, line: Str) {
 
 fn Session.swim(edit self, before: Warmup, move: Move) {
   proved require @game.phase == :swimming(before)
+  claim if is_allowed(before, move) {
+    is_one_round_later(before, @game.phase)
+      and if move is :swim(seahorse, direction) {
+        @game.meadow.spots[seahorse] == before.meadow.spots[seahorse].toward(direction)
+      }
+  }
 
   var warmup = before
   warmup.make(move) catch e {
@@ -335,12 +341,26 @@ fn Session.undo(edit self) {
 }
 
 fn Session.retry(edit self) {
+  claim is_retried(old self, self)
+
   at = @last_slip() else return @say_and_ask("You haven't given away a win.")
   @say("Back to before {play_name(@turns[at].play)}. You can force a win from here.")
   @go_back_to(at)
 }
 
-fn Session.last_slip(self) -> Size? { @turns.find_last_where(turn => turn.is_slip()) }
+fn Session.last_slip(self) -> Size? {
+  claim if result is some(at) {
+    at < @turns.size and (@turns[at].play is :swim(_) or is_link_slip(@turns[at]))
+  }
+
+  claim every later in (result else -1) + 1..@turns.size { not is_link_slip(@turns[later]) }
+
+  for at in reverse 0..@turns.size {
+    if @turns[at].is_slip() { return at }
+  }
+
+  none
+}
 
 fn Turn.is_slip(self) -> Bool {
   proved require is_in_place(self)
