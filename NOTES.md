@@ -17,6 +17,9 @@ None.
 10. After any takebacks, the game goes on exactly as if I had made only the moves that stand.
 11. When `retry` says that I can force a win, I can, and following every hint wins.
 12. The lesson names every swim that gave away a win and no other, and the way it names really wins.
+13. At full strength, the computer never passes over a link that wins at once.
+14. Until such a link comes up, a seed plays the game that it did before rule 13. At easy and medium
+    it does so to the end.
 
 ## Other rules that a player would notice
 - The meadow is a triangular grid, and a seahorse reaches the six spots around it. So lines never
@@ -41,12 +44,16 @@ None.
 - On 40% of its turns at easy, and 15% at medium, the computer swims at random, or picks a losing
   link in a won chain if there is one.
 - In a lost chain, the computer picks the link that leaves the smallest share of winning replies.
-- In a won chain it keeps to its pairing, even if another link would win sooner.
+- In a won chain it keeps to its pairing, even if another link would win sooner. The one exception
+  is at full strength, for a link that wins at once: one that leaves me nobody within reach. It
+  takes the first of those by letter, even if the partner is another of them.
 - Who the chain favors is announced when it starts. After that, only a hint or `retry` says who is
   ahead.
 - The lesson tells each pairing up to where the computer strayed or won, with one empty line
   between them. If it never had one, the lesson shows one that the player could have used. After
   the last, it names each slip of either side's, oldest first, so the swims come before the links.
+- If the computer left its pairing to win at once, the lesson says that it strayed to that link, and
+  that this left me nobody within reach. That's no slip, and no new pairing is shown for it.
 - A move is a swim, a pass or a link. It's a slip if its maker could force a win of the game before
   it, and couldn't after it. Hints and refused lines aren't moves.
 - The lesson numbers the swims from 1, counting both sides' turns and passes. The way to win that it
