@@ -15,6 +15,15 @@ pub spec fn is_legal(reach: Reach, order: [Int], seahorse: Int) -> Bool {
     and (order.size == 0 or reach.joins(order[order.size - 1], seahorse))
 }
 
+pub spec fn is_stuck(reach: Reach, order: [Int]) -> Bool {
+  every seahorse in 0..reach.count { not is_legal(reach, order, seahorse) }
+}
+
+// The link leaves the other side nobody within reach.
+pub spec fn wins_at_once(reach: Reach, order: [Int], link: Int) -> Bool {
+  is_legal(reach, order, link) and is_stuck(reach, order + [link])
+}
+
 pub type Chain { pub readonly reach: Reach, pub readonly order: List<Int> = [] }
   claim every seahorse in @order { 0 <= seahorse < @reach.count }
   // No seahorse joins twice.
@@ -68,6 +77,18 @@ pub fn Chain.extended(self, seahorse: Int) -> Chain {
   var longer = self
   longer.add(seahorse)
   longer
+}
+
+// The first link that wins at once.
+pub fn Chain.finishing_link(self) -> Int? {
+  claim if result is some(link) { wins_at_once(@reach, @order, link) }
+  claim every earlier in 0..(result else @reach.count) { not wins_at_once(@reach, @order, earlier) }
+
+  for link in 0..@reach.count {
+    if @can_add(link) and @extended(link).choices().is_empty() { return link }
+  }
+
+  none
 }
 
 // The chain when it had this many seahorses.
