@@ -19,7 +19,8 @@ pub table Level | slips_in_100: Int {
 }
 
 // The computer took up this pairing when the chain had `since` seahorses, and followed it until it
-// had `dropped_at`, or else to this moment.
+// had `dropped_at`, or else to this moment. A link that wins at once doesn't drop the plan, though
+// at full strength it needn't be the partner.
 pub data Plan { pairing: Pairing, since: Size, dropped_at: Size? = none }
 
 // Each of the computer's links in the plan's stretch is the partner of the link before it.
@@ -167,7 +168,15 @@ pub fn Duel.play(edit self, link: Int, edit rng: Rng) {
 
   spec before = @chain.order
   @chain.add(link)
-  if edit @plans.last() is some(plan) and plan.dropped_at is none {
+  if @level is :perfect and @chain.finishing_link() is some(last) {
+    @chain.add(last)
+
+    // A plan that it holds ends here. Without one, the lesson needs a pairing for this link.
+    if @plans.is_empty() {
+      :loses(pairing) = judge(@chain) else panic("the player has no link")
+      @plans.push(Plan { pairing, since: @chain.order.size })
+    }
+  } else if edit @plans.last() is some(plan) and plan.dropped_at is none {
     proof partner_answers(plan.pairing, @chain.reach, before, link)
     if slip(@chain, @level, edit rng) is some(mistake) {
       // The partner would have won and the mistake loses, so they differ.

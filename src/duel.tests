@@ -1,4 +1,4 @@
-import ./plain { can_force_win, legal_links, links_that_win }
+import ./plain { can_force_win, legal_links, links_that_win, links_that_win_at_once }
 
 type Count = Int where 1 <= it <= 10
 
@@ -45,6 +45,35 @@ test "at full strength, it wins after the player's first mistake" (
   }
 
   if has_erred { expect duel.winner() == :computer }
+}
+
+// Tries every way for the player to go on.
+fn expect_wins_taken_at_once(duel: Duel, edit rng: Rng) {
+  (reach, order) = (duel.chain.reach, duel.chain.order)
+  for link in legal_links(reach, order) {
+    var next = duel
+    next.play(link, edit rng)
+    answer = next.chain.order.get(order.size + 1) else continue
+    if links_that_win_at_once(reach, order + [link]).first() is some(last) {
+      expect answer == last and next.winner() == :computer
+    } else if duel.plans.last() is some(plan) {
+      expect plan.pairing.partner(link) == answer
+    } else if links_that_win(reach, order + [link]).first() is some(first) {
+      expect answer == first
+    }
+
+    expect_wins_taken_at_once(next, edit rng)
+  }
+}
+
+test "at full strength, it takes the first link that wins at once, and looks no further ahead" (
+  count: Count,
+  opener: Side,
+  seed: u32,
+) {
+  var rng = random.new(seed)
+  duel = Duel.start(random_reach(count, edit rng), opener, :perfect, edit rng)
+  expect_wins_taken_at_once(duel, edit rng)
 }
 
 // The computer wins by answering 0 with 1, and loses by answering with 2.

@@ -36,7 +36,7 @@ fn computers_pairing(meadow: Meadow, duel: Duel, plan: Plan) -> Text {
   var lines: List<Text> = [heading, exhibit(meadow, start, plan.pairing)]
   order = duel.chain.order
   for at in plan.since + 1..order.size by 2 {
-    if plan.dropped_at == at {
+    if plan.pairing.partner(order[at - 1]) != order[at] {
       lines.push(
         "You linked {name(order[at - 1])}, and I strayed from my pairing to {name(order[at])}."
       )

@@ -5,9 +5,9 @@ import ./plain { can_force_win, links_that_win }
 import ./reader { letter, line_after, lines_seen, number, picture_in, seahorses_in }
 import ./samples { forked_meadow }
 
-fn lesson_after(links: [Int]) -> Text {
+fn lesson_after(links: [Int], level: Level = :perfect) -> Text {
   var rng = random.new(1)
-  var duel = Duel.start(forked_meadow().reach(), :player, :perfect, edit rng)
+  var duel = Duel.start(forked_meadow().reach(), :player, level, edit rng)
   for link in links { duel.play(link, edit rng) }
   teach([], forked_meadow(), duel)
 }
@@ -37,7 +37,14 @@ const computers_lesson = `
   `
 
 test "it shows the computer's pairing, its answers and the player's slip" {
-  expect lesson_after([7, 0, 4, 6]) == "\n{computers_lesson}\n\n{principle}"
+  expect lesson_after([7, 0, 4, 6], :medium) == "\n{computers_lesson}\n\n{principle}"
+}
+
+test "a link that wins at once has a pairing of its own if the computer had none" {
+  lesson = lesson_after([7])
+  expect lesson.starts_with("\nI linked I because a maximum matching could spare it")
+  expect lesson.contains("Pairs: A#B C#G D#E\nLeft out: F J.")
+  expect lesson.contains("there.\nThat left you nobody within reach.\n\nYou slipped at link 1,")
 }
 
 test "a player who never slipped is shown a pairing of their own" {
@@ -80,7 +87,10 @@ test "after any game, the pairs shown are a maximum matching, and the slips are 
       parts[at].lines().first_where(line => line.starts_with("Pairs:")) else panic("it lists them")
     expect pairs.count("#")
       == most_pairs(reach.lines.filter(((a, b)) => not used.has(a) and not used.has(b)))
-    expect parts[at].contains("I strayed") == (plan.dropped_at is not none)
+    has_left_it_to_win = level is :perfect
+      and plan.since < order.size
+      and plan.pairing.partner(order[order.size - 2]) != order[order.size - 1]
+    expect parts[at].contains("I strayed") == (plan.dropped_at is not none or has_left_it_to_win)
     for line in parts[at].lines() {
       [_, _, link, "so", _, _, _, _, answer] = line.words().list() else continue
       expect pairs.contains("{link[..1]}#{answer[..1]}")
@@ -218,10 +228,17 @@ test "the computer's answers are told as they were played, until it strays from 
       story.push("You linked {letter(link)}, so I linked its partner {letter(answer)}.")
     }
 
-    if not has_strayed { story.push("That left you nobody within reach.") }
+    has_won = index == parts.size - 1 and duel.winner() == :computer
+    if has_won { story.push("That left you nobody within reach.") }
     told = part.lines().filter(line => line.starts_with("You linked") or line.starts_with("That"))
     expect told.join("\n") == story.join("\n")
-    expect has_strayed == (index < parts.size - 1 or duel.winner() == :player)
+
+    // Only at full strength may it stray and win, and then only with the last link of all.
+    if level is :perfect {
+      expect has_won and story.size == (order.size - size_shown(part, order)) / 2 + 1
+    } else {
+      expect has_strayed == not has_won
+    }
   }
 }
 

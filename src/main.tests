@@ -212,6 +212,33 @@ test "the lesson shows both pairings of a computer that strayed twice and lost" 
   expect_lesson("--size small --level easy --seed 1631 --first", "pass\npass\nF\nJ\nE\nC", lesson)
 }
 
+test "the lesson says that the computer left its pairing to win at once, which is no slip"
+    with scenarios {
+  lesson = `
+    I linked A because a maximum matching could spare it, and paired up the rest:
+
+                   [A]
+                   /
+                  /
+           B ### C           D ### H
+            \   / \         /
+             \ /   \       /
+              E ### F --- G
+             /             #
+            /               #
+           I                 J
+
+    Pairs: B#C D#H E#F G#J
+    Left out: I. These answers never let the other side get there.
+    You linked C, so I linked its partner B.
+    You linked E, and I strayed from my pairing to I.
+    That left you nobody within reach.
+
+    You slipped at swim 4, with a pass. One way to win was A southeast.
+    `
+  expect_lesson("--size small --seed 162", "pass\npass\nC\nE", lesson)
+}
+
 // Looking one reply ahead gives away the first three. In the last, no swim keeps the win.
 test "the hint suggests the swim that keeps a win" with scenarios {
   (arguments, typed, standing, advice) = each(

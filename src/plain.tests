@@ -31,6 +31,10 @@ pub fn numbered_reach(count: Size, number: Int) -> Reach {
   Reach { count, lines }
 }
 
+pub fn links_that_win_at_once(reach: Reach, order: [Int]) -> List<Int> {
+  legal_links(reach, order).filter(link => legal_links(reach, order + [link]).is_empty())
+}
+
 pub fn links_that_win(reach: Reach, order: [Int]) -> List<Int> {
   legal_links(reach, order).filter(link => not can_force_win(reach, order + [link]))
 }

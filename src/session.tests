@@ -5,8 +5,8 @@ import ./reader { letter, line_after, lines_seen, number, picture_in, seahorses_
 import ./samples { forked_meadow }
 import ./swims { after, allowed_moves, can_force_favor, is_slip }
 
-fn player_first() -> Session {
-  var session = Session.start(Warmup(forked_meadow(), :player), :perfect, random.new(1))
+fn player_first(level: Level = :perfect) -> Session {
+  var session = Session.start(Warmup(forked_meadow(), :player), level, random.new(1))
   _ = session.take_output()
   session
 }
@@ -16,9 +16,10 @@ fn Session.reply(edit self, line: Str) -> Text {
   @take_output().join("\n")
 }
 
-// The player opens the chain in the sample meadow, with no swims.
-fn forked_chain() -> Session {
-  var session = player_first()
+// The player opens the chain in the sample meadow, with no swims. Opening with H loses at once at
+// full strength, and three rounds later at medium.
+fn forked_chain(level: Level = :perfect) -> Session {
+  var session = player_first(level)
   session.start_chain(forked_meadow(), :player)
   _ = session.take_output()
   session
@@ -54,7 +55,7 @@ test "a refused link says why, and asks again" {
 }
 
 test "whoever cannot extend the chain loses" {
-  var won = forked_chain(), lost = forked_chain()
+  var won = forked_chain(), lost = forked_chain(:medium)
   _ = won.reply("c")
   expect won.reply("j").contains("Chain: C-G-J\nI cannot extend the chain. You win!")
   _ = lost.reply("h") + lost.reply("a")
@@ -101,7 +102,7 @@ test "a hint names every winning link, or says that there's none" {
   expect session.reply("hint").starts_with("You can force a win with A, B, C, D, F, I or J.\n")
   _ = session.reply("c")
   expect session.reply("hint").starts_with("You can force a win with F or J.\n")
-  var lost = forked_chain()
+  var lost = forked_chain(:medium)
   _ = lost.reply("h")
   expect lost.reply("hint").starts_with("Whatever you link, I can force a win.\n")
 }
@@ -598,7 +599,7 @@ const goodbye = "The seahorses drift away. Goodbye!"
 
 // The player slips with H, loses and hears the lesson.
 fn taught_loser() -> Session {
-  var session = forked_chain()
+  var session = forked_chain(:medium)
   for line in "h a e g yes".words() { _ = session.reply(line) }
   session
 }
@@ -613,7 +614,7 @@ test "at the offer of another try, yes does what retry does, and no says goodbye
 
 test "other lines work there as they do at the offer of the lesson, but repeat the new question" {
   line = each("", "look", "help", "hint", "pass", "a", "a e", "maybe", "undo", "retry", "quit")
-  var taught = taught_loser(), untaught = forked_chain()
+  var taught = taught_loser(), untaught = forked_chain(:medium)
   for link in "h a e g".words() { _ = untaught.reply(link) }
   expect taught.reply(line) == untaught.reply(line)
     .replace("Curious about the pairing behind it? Type yes or no.", retry_offer)
