@@ -1,6 +1,6 @@
 // The chain as a game between the player and the computer.
 import random { Rng }
-import ./chain { Chain, Reach, is_legal }
+import ./chain { Chain, Reach, is_legal, is_stuck, wins_at_once }
 import ./pairing { Pairing, beats_mover, mover_wins, pairing_wins, partner_answers }
 import ./verdict { judge, winning_links }
 
@@ -23,11 +23,20 @@ pub table Level | slips_in_100: Int {
 // at full strength it needn't be the partner.
 pub data Plan { pairing: Pairing, since: Size, dropped_at: Size? = none }
 
-// Each of the computer's links in the plan's stretch is the partner of the link before it.
-spec fn was_followed(plan: Plan, order: [Int]) -> Bool {
+// The computer is at full strength, and the chain can't be extended.
+spec fn is_finished_off(level: Level, reach: Reach, order: [Int]) -> Bool {
+  level is :perfect and is_stuck(reach, order)
+}
+
+// Each of the computer's links in the plan's stretch is the partner of the link before it, but for
+// one that ends the game at full strength.
+spec fn was_followed(plan: Plan, level: Level, reach: Reach, order: [Int]) -> Bool {
   until = plan.dropped_at else order.size
   plan.since <= until <= order.size and every at in plan.since + 1..until {
-    if (at - plan.since) % 2 == 1 { plan.pairing.partner(order[at - 1]) == order[at] }
+    if (at - plan.since) % 2 == 1 {
+      plan.pairing.partner(order[at - 1]) == order[at]
+        or (at == order.size - 1 and is_finished_off(level, reach, order))
+    }
   }
 }
 
@@ -77,7 +86,7 @@ pub type Duel {
   claim is_players_turn(@opener, @chain.order.size)
     or every link in 0..@chain.reach.count { not is_legal(@chain.reach, @chain.order, link) }
   claim every plan in @plans {
-    is_players_turn(@opener, plan.since) and was_followed(plan, @chain.order)
+    is_players_turn(@opener, plan.since) and was_followed(plan, @level, @chain.reach, @chain.order)
   }
   claim every plan in @plans { was_sound(plan, @chain.reach, @chain.order) }
   // Each was dropped before the next was taken up.
@@ -86,7 +95,8 @@ pub type Duel {
   }
   claim if @plans.last() is some(plan) and plan.dropped_at is none {
     is_players_turn(@opener, @chain.order.size)
-      and beats_mover(plan.pairing, @chain.reach, @chain.order)
+      and (beats_mover(plan.pairing, @chain.reach, @chain.order)
+        or is_finished_off(@level, @chain.reach, @chain.order))
   }
   claim if @level is :perfect and starts_in_computers_favor(@chain.reach, @opener) {
     is_live(@plans)
@@ -156,6 +166,15 @@ pub fn Duel.play(edit self, link: Int, edit rng: Rng) {
   }
 
   claim if @level is :perfect and is_live(old @plans) { @plans == old @plans }
+
+  // At full strength, if any link wins at once, it answers with the first that does.
+  claim every last in 0..@chain.reach.count {
+    if @level is :perfect and wins_at_once(@chain.reach, old @chain.order + [link], last) {
+      @chain.order.size == old @chain.order.size + 2
+        and is_stuck(@chain.reach, @chain.order)
+        and @chain.order[@chain.order.size - 1] <= last
+    }
+  }
 
   // No plan is forgotten or rewritten, and a new one dates from now.
   claim @plans.size >= old @plans.size
