@@ -66,6 +66,9 @@ names both sides' slips, and if you lost after one of yours, it offers another t
 default) or `large`, for 10, 14 or 20 seahorses. The computer swims first and opens the chain,
 unless you pass `--first`. `--seed` repeats a game that has the same options.
 
+At full strength, if the computer can add a link that leaves you nobody within reach, it takes that
+link, or the first by letter if there are several.
+
 At full strength, `--first` can seldom be won, because the last swim nearly always decides the
 chain, and that swim is the computer's. To go first, add `--level easy` or `--level medium`.
 
@@ -77,6 +80,8 @@ The chain, for any lines between any number of seahorses, so for loops of odd le
 - A verdict on who can force a win is never wrong, and a hint's list of winning links is exact.
 - At full strength the computer never loses a chain that starts in its favor, or one whose win you
   give away. At any level it links whenever it can.
+- At full strength, whenever it can answer your link with one that wins at once, it answers with the
+  first such link.
 
 The meadow:
 
@@ -108,7 +113,7 @@ The lesson:
 - The computer keeps a record of its pairings, oldest first, and never forgets or rewrites one.
   Every turn on which you couldn't force a win has its pairing there, so it never wins without one.
 - Each was a winning one. From taking it up until it slips or wins, each of the computer's links is
-  the partner of yours.
+  the partner of yours, except that at full strength a link that wins at once needn't be.
 - If the computer never had a pairing, there's one that would have won for you, and the lesson takes
   it from the first moment that one would have.
 - The slips that it finds in the chain are just the links that gave away a win, each with the side that made it
@@ -147,6 +152,8 @@ only tested:
   just the standing moves prints.
 - That every reply comes within two seconds.
 - Dealing the herd, the choice of link in a lost chain, and how often the lower levels slip.
+- That a link that wins at once changes nothing earlier in a seed's game, and nothing at easy or
+  medium. Tests replay some recorded games.
 - That the pairs shown are as many as possible.
 
 test/play.py also plays the built program at every size, knowing only what it prints, and times
