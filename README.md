@@ -73,13 +73,19 @@ At full strength, `--first` can seldom be won, because the last swim nearly alwa
 chain, and that swim is the computer's. To go first, add `--level easy` or `--level medium`.
 
 ## What's proved
+The proofs cover the game, and not its text. Reading a line is only tested, and so is whether the
+verdict, hint, picture or lesson that's printed is the proved one for your game. They also don't say
+that the program never panics or hangs. In particular, the computer's search for a win is checked on
+every call, and not proved, as the next section explains.
+
 The chain, for any lines between any number of seahorses, so for loops of odd length too:
 
 - No seahorse joins the chain twice, and each link is within reach.
 - The game is decided just when the chain can't be extended, and the side whose turn it is loses.
 - A verdict on who can force a win is never wrong, and a hint's list of winning links is exact.
 - At full strength the computer never loses a chain that starts in its favor, or one whose win you
-  give away. At any level it links whenever it can.
+  give away.
+- At any level it links whenever it can.
 - At full strength, whenever it can answer your link with one that wins at once, it answers with the
   first such link.
 
@@ -94,34 +100,33 @@ The meadow:
 
 Your turn, once your line has been read as a command:
 
-- A legal link is always taken, and no link is made for you.
-- A legal swim takes that seahorse where you sent it. It costs one turn, as a pass does, and the
-  side that swam first opens the chain.
-- Only `quit` cuts a game short. Anything else but a takeback, such as a refused move or a hint,
-  costs no turn and changes neither the game nor how the computer will play.
+- A legal link is always taken, and only the computer's answer is added after it. That no link is
+  made for you as the chain starts is only tested.
+- A legal swim takes that seahorse where you sent it. It costs one turn, as a pass does.
+- The side that's to open the chain never changes. That it also swims first is only tested.
+- A refused move, a hint, `look` or `help` costs no turn, and changes neither the game nor how the
+  computer will play.
+- No command but `quit` cuts a game short.
 
 Takebacks, at any prompt, once your line has been read as a command:
 
 - `undo` puts the game back exactly as it was before your latest move that stands, including the
   computer's luck and what the lesson will draw on. With no such move, it changes nothing.
-- `retry` changes nothing, or else puts the game back as exactly, to before a move of yours.
-- It never passes over a link that gave away a win. If it goes back to before a link, that link gave
-  one away, so you can force a win from there. Which swims gave one away is only tested.
+- `retry` either changes nothing, or puts the game back exactly as it was before one of your moves.
+- If any link of yours gave away a win, `retry` goes back to before the latest that did, and you can
+  force a win from there. It goes back to no other link. Which swim it goes back to is only tested.
 
 The lesson:
 
 - The computer keeps a record of its pairings, oldest first, and never forgets or rewrites one.
-  Every turn on which you couldn't force a win has its pairing there, so it never wins without one.
-- Each was a winning one. From taking it up until it slips or wins, each of the computer's links is
-  the partner of yours, except that at full strength a link that wins at once needn't be.
+  Whenever it was your link and you couldn't force a win, the record has a pairing for that moment.
+  So the computer never wins without one.
+- Each pairing was a winning one. The computer answered each of your links with its partner, until
+  the game ended or it strayed from that pairing. At full strength it strays only to win at once.
 - If the computer never had a pairing, there's one that would have won for you, and the lesson takes
   it from the first moment that one would have.
-- The slips that it finds in the chain are just the links that gave away a win, each with the side that made it
-  and the links that would have won.
-
-These proofs stop short of the text. Reading a line is only tested, and so is whether the verdict,
-hint, picture or pairing that's printed is the proved one for your game, and whether the lesson
-prints the whole record. They also don't say that the program never panics or hangs.
+- The slips that the lesson finds in the chain are just the links that gave away a win, each with
+  the side that made it and the links that would have won.
 
 ## What's checked as it runs
 The matching algorithm isn't proved. Each pairing that a verdict rests on goes through a check,
