@@ -642,3 +642,83 @@ test "another try is offered just when a lesson blames a player who lost" (
   expect lesson.ends_with("leaves out.\n\n{if is_offered { retry_offer } else { goodbye }}")
   expect session.is_finished() == not is_offered
 }
+
+// A swim hint's verdict, and the move that it names.
+data Hint { is_won: Bool, move: Move }
+
+fn Session.hint_told(edit self) -> Hint {
+  :swimming(warmup) = copy @game.phase else panic("it's the player's swim")
+  [_, told, _] = @reply("hint").lines() else panic("a hint has two lines, and then the prompt")
+  for move in allowed_moves(warmup) {
+    if told == "You can force a win. One way is {name_of(move)}." {
+      return Hint { is_won: true, move }
+    }
+
+    advice = if move is :pass { "pass" } else { "swim {name_of(move)}" }
+    if told == "Whatever you do, I can force a win. You might {advice}." {
+      return Hint { is_won: false, move }
+    }
+  }
+
+  panic("the hint doesn't say who can force a win, and name an allowed move: {told}")
+}
+
+fn Session.expect_models_verdict(edit self) {
+  :swimming(warmup) = copy @game.phase else panic("it's the player's swim")
+  hint = @hint_told()
+  expect hint.is_won == can_force_favor(warmup, :player)
+  if hint.is_won { expect can_force_favor(after(warmup, hint.move), :player) }
+}
+
+test "a swim hint says that the player can force a win just when they can, and its move keeps it" (
+  scale: Scale,
+  opener: Side,
+  level: Level,
+  seed: u32,
+) {
+  var session = dealt(scale, opener, level, seed), rng = random.new(u64(seed) + 1)
+  for left in reverse 1..=scale.swims_each {
+    if left <= 2 { session.expect_models_verdict() }
+    _ = session.reply((session.random_choice(edit rng) else panic("there's a swim left")).line)
+  }
+}
+
+// The model is slow there, so it judges only three games. The side that swims second seldom loses.
+test "a swim hint's verdict is the model's on the first swim in the large meadow" {
+  set_time_limit(120s)
+  (opener, seed, is_won) =
+    each((Side.player, 484, true), (Side.player, 1, false), (Side.computer, 42, true))
+  var session = dealt(:large, opener, :perfect, u32(seed))
+  expect session.hint_told().is_won == is_won
+  session.expect_models_verdict()
+}
+
+// Whether retry would go back to before the move that this line makes.
+fn Session.is_retried_after(self, line: Str) -> Bool {
+  var session = copy self
+  _ = session.reply(line) + session.reply("retry")
+  session.turns.size == @turns.size
+}
+
+// The computer may slip, so a game that a move gives away needn't be lost by the next turn.
+test "hint and retry agree about every swim, from the first in the large meadow on" (
+  scale: Scale,
+  opener: Side,
+  level: Level,
+  seed: u32,
+) {
+  var session = dealt(scale, opener, level, seed), rng = random.new(u64(seed) + 1)
+  var hint = session.hint_told()
+  for left in reverse 1..=scale.swims_each {
+    expect not session.is_retried_after(name_of(hint.move).trim_prefix("a "))
+    choice = session.random_choice(edit rng) else panic("there's a swim left")
+    was_won = hint.is_won
+    is_blamed = session.is_retried_after(choice.line)
+    if is_blamed { expect was_won }
+
+    said = session.reply(choice.line)
+    if left > 1 { hint = session.hint_told() }
+    is_won = if left > 1 { hint.is_won } else { said.contains("starts in your favor") }
+    if was_won and not is_won { expect is_blamed }
+  }
+}
