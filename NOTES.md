@@ -20,6 +20,9 @@ None.
 13. At full strength, the computer never passes over a link that wins at once.
 14. Until such a link comes up, a seed plays the game that it did before rule 13. At easy and medium
     it does so to the end.
+15. A swim hint says that I can force a win just when I can, and then the move that it names keeps
+    the win.
+16. `hint` and `retry` never disagree about a turn, from my first swim in the large meadow on.
 
 ## Other rules that a player would notice
 - The meadow is a triangular grid, and a seahorse reaches the six spots around it. So lines never
@@ -38,8 +41,8 @@ None.
 - `--first` has the same rules and meadows, though at full strength it can seldom be won.
 - A seed keeps the game that it plays, given the same options and moves.
 - The computer's swims look just one reply ahead, so that a careful player can sometimes outswim it.
-- A swim hint is the swim that the computer would pick at full strength, unless that gives away a
-  win that another move keeps, whatever the computer does. Then it's the first move that keeps it:
+- A swim hint names the swim that the computer would pick at full strength, unless that gives away
+  a win that another move keeps, whatever the computer does. Then it's the first move that keeps it:
   a pass, or else by letter, and clockwise from east.
 - On 40% of its turns at easy, and 15% at medium, the computer swims at random, or picks a losing
   link in a won chain if there is one.
@@ -47,8 +50,8 @@ None.
 - In a won chain it keeps to its pairing, even if another link would win sooner. The one exception
   is at full strength, for a link that wins at once: one that leaves me nobody within reach. It
   takes the first of those by letter, even if the partner is another of them.
-- Who the chain favors is announced when it starts. After that, only a hint or `retry` says who is
-  ahead.
+- Who the chain favors is announced when it starts. At any other time in a game, only a hint or
+  `retry` says who is ahead.
 - The lesson tells each pairing up to where the computer strayed or won, with one empty line
   between them. If it never had one, the lesson shows one that the player could have used. After
   the last, it names each slip of either side's, oldest first, so the swims come before the links.

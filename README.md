@@ -57,7 +57,7 @@ names both sides' slips, and if you lost after one of yours, it offers another t
 | `B northeast` | the same, in full: `east`, `southeast`, `southwest`, `west`, `northwest` or `northeast` |
 | `pass` | skip a swim |
 | `B` | add B to the chain |
-| `hint` | hear who is ahead, and the links that win or a swim that keeps a win if any does |
+| `hint` | hear who can force a win, and the links that win or a swim that keeps a win if any does |
 | `undo` | take back your last move, and whatever the computer did after it |
 | `retry` | go back to just before your last slip |
 | `look`, `help`, `quit` | see the meadow again, read the rules, or leave |
@@ -65,6 +65,13 @@ names both sides' slips, and if you lost after one of yours, it offers another t
 `--level` is `easy`, `medium` or `perfect` (the default). `--size` is `small`, `medium` (the
 default) or `large`, for 10, 14 or 20 seahorses. The computer swims first and opens the chain,
 unless you pass `--first`. `--seed` repeats a game that has the same options.
+
+During the swims, `hint` says who can force a win of the whole game, counting all the swims that are
+left. It assumes the computer's best play at every level, so it turns to you if the computer slips.
+After a line on what kind of herd you want, it reads like one of these:
+
+    You can force a win. One way is G southeast.
+    Whatever you do, I can force a win. You might swim E east.
 
 At full strength, if the computer can add a link that leaves you nobody within reach, it takes that
 link, or the first by letter if there are several.
@@ -82,7 +89,8 @@ The chain, for any lines between any number of seahorses, so for loops of odd le
 
 - No seahorse joins the chain twice, and each link is within reach.
 - The game is decided just when the chain can't be extended, and the side whose turn it is loses.
-- A verdict on who can force a win is never wrong, and a hint's list of winning links is exact.
+- A verdict on who can force a win of the chain is never wrong, and a hint's list of winning links
+  is exact.
 - At full strength the computer never loses a chain that starts in its favor, or one whose win you
   give away.
 - At any level it links whenever it can.
@@ -147,9 +155,10 @@ only tested:
 - Who swims first, how many swims there are, and that the chain starts from the meadow they leave.
 - The swims that the computer makes. It looks just one reply ahead, so an early one can give away a
   forced win.
-- That following the swim hints gets the chain to start in your favor whenever you can force that.
-  Their search is compared with a slow model over your last two swims at every size, and from the
-  first of three in two large meadows.
+- That a swim hint says that you can force a win just when you can, that its move then keeps the
+  win, and that following the hints gets the chain to start in your favor. Hints are compared with a
+  slow model over your last two swims at every size, and on the first of three in three large games.
+- That `hint` and `retry` agree about each of your swims, in random games at every size.
 - Which swims were slips, for the lesson and for `retry`, and the way to win that's named. They come
   from the same search. Lessons are compared with the slow model in random small and medium games,
   and in two large ones. At every size, following the hints after a `retry` has to win.

@@ -1,7 +1,6 @@
 // These tests run the real main on a simulated machine.
 import server/scenarios { CommandResult, becomes_true, run_command, start_command }
 import ./duel { Side }
-import ./reader { line_after }
 
 fn with_game(scene: fn()) { scenarios.run(main, autostart: false, scene) }
 
@@ -241,16 +240,19 @@ test "the lesson says that the computer left its pairing to win at once, which i
 
 // Looking one reply ahead gives away the first three. In the last, no swim keeps the win.
 test "the hint suggests the swim that keeps a win" with scenarios {
-  (arguments, typed, standing, advice) = each(
-    ("--seed 80", "", "me", "G southeast"),
-    ("--seed 481 --first", "", "you", "K west"),
-    ("--size large --seed 19", "pass\n", "me", "A southeast"),
-    ("--size large --seed 0 --first", "", "you", "B east"),
+  (arguments, typed, hint) = each(
+    ("--seed 80", "", "You can force a win. One way is G southeast."),
+    ("--seed 481 --first", "", "You can force a win. One way is K west."),
+    ("--size large --seed 19", "pass\n", "You can force a win. One way is A southeast."),
+    (
+      "--size large --seed 0 --first",
+      "",
+      "Whatever you do, I can force a win. You might swim B east.",
+    ),
   )
   with_game(() => {
     said = run_command(arguments, input: "{typed}hint\n").stdout
-    expect line_after(said, "As it stands, ")
-      == "the meadow favors {standing}. You might swim {advice}."
+    expect said.contains(" along the lines.\n{hint}\nYour swim")
   })
 }
 
@@ -424,7 +426,7 @@ test "the offer of another try is repeated until it's answered" with scenarios {
     Back to before a pass. You can force a win from here.
     Your swim (1 left). Type one like "B ne", or pass. Resting: E G I.
     I open, so you want a herd that can all be paired up along the lines.
-    As it stands, the meadow favors me. You might swim A west.
+    You can force a win. One way is A west.
     Your swim (1 left). Type one like "B ne", or pass. Resting: E G I.
     The seahorses drift away. Goodbye!
     `

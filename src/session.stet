@@ -459,13 +459,10 @@ fn swim_hint(warmup: Warmup, game_rng: Rng) -> Text {
     :computer => "I open, so you want a herd that can all be paired up along the lines."
   }
 
-  standing = match favored_side(warmup.meadow.reach(), warmup.opener) {
-    :player => "favors you"
-    :computer => "favors me"
+  match warmup.advice(edit rng) {
+    :wins(move) => "{aim}\nYou can force a win. One way is {swim_name(move)}."
+    :loses(move) => "{aim}\nWhatever you do, I can force a win. You might {describe(move)}."
   }
-
-  advice = describe(warmup.advised_move(edit rng))
-  "{aim}\nAs it stands, the meadow {standing}. You might {advice}."
 }
 
 fn link_hint(duel: Duel) -> Text {

@@ -109,7 +109,7 @@ test "a hint names every winning link, or says that there's none" {
 
 test "a hint about the swims says who is ahead, and changes nothing" {
   var asked = player_first(), unasked = player_first()
-  expect asked.reply("hint").contains("As it stands, the meadow favors you. You might ")
+  asked.expect_models_verdict()
   expect asked.reply("pass") + asked.reply("pass") == unasked.reply("pass") + unasked.reply("pass")
 }
 
@@ -189,21 +189,18 @@ fn Onlooker.meadow(self) -> Meadow {
   Meadow.of(@scale, @spots) else panic("the swims that were told leave one whole herd")
 }
 
-// Asks for a hint, checks who it says is ahead, and returns the swim that it suggests, if any.
-fn Session.checked_swim_hint(edit self, meadow: Meadow, opener: Side) -> (Int, Compass)? {
-  hint = @reply("hint")
-  expect hint.starts_with(match opener {
+// Asks for a hint, checks the aim that it gives, and returns the swim that it suggests, if any.
+fn Session.checked_swim_hint(edit self, opener: Side) -> (Int, Compass)? {
+  expect @reply("hint").starts_with(match opener {
     :player => "You open, so you want a herd that can't all be paired up"
     :computer => "I open, so you want a herd that can all be paired up"
   })
 
-  ahead = if can_force_win(meadow.reach(), []) == (opener is :player) { "you" } else { "me" }
-  advice = line_after(hint, "As it stands, the meadow favors {ahead}. You might ")
-  expect advice is not none
-  advice?.strip_prefix("swim ").map(words => swim_told(words))
+  :swim(seahorse, direction) = @hint_told().move else return none
+  (seahorse, Compass.all[Int(direction)])
 }
 
-test "the swims are made just as they're told, and each hint and verdict is the model's" (
+test "the swims are made just as they're told, and the verdict after them is the model's" (
   scale: Scale,
   opener: Side,
   level: Level,
@@ -219,8 +216,7 @@ test "the swims are made just as they're told, and each hint and verdict is the 
     expect said.contains(picture.of_meadow(seen.meadow()))
     prompt = line_after(said, "Your swim ({left} left).") else panic("it's the player's swim")
     expect seahorses_in(prompt) == seen.resting.sorted()
-    if session.checked_swim_hint(seen.meadow(), opener) is some((seahorse, way))
-        and rng.below(3) > 0 {
+    if session.checked_swim_hint(opener) is some((seahorse, way)) and rng.below(3) > 0 {
       said = session.reply("{letter(seahorse)} {way.name}")
       expect said.starts_with("You swim {letter(seahorse)} {way.word}.\n")
     } else {
@@ -249,19 +245,17 @@ test "the computer swims at its level, and a hint suggests the advised swim at a
   move = warmup.computer_move(level, edit rng)
   warmup.make(move)
   expect session.take_output().has("I {describe(move)}.")
-  expect session.reply("hint").contains("You might {describe(warmup.advised_move(edit rng))}.\n")
+  hint = session.hint_told()
+  expect warmup.advice(edit rng) == if hint.is_won { :wins(hint.move) } else { :loses(hint.move) }
 }
 
-// The move that a hint suggests here.
-fn hinted_move(warmup: Warmup, level: Level, rng: Rng) -> Move {
+fn hint_at(warmup: Warmup, level: Level, rng: Rng) -> Hint {
   var session = Session {
     level,
     game: Game { meadow: warmup.meadow, rng, phase: :swimming(warmup) },
   }
 
-  hint = session.reply("hint")
-  allowed_moves(warmup).first_where(move => hint.contains(" You might {describe(move)}.\n"))
-    else panic("it suggests an allowed move")
+  session.hint_told()
 }
 
 // The player swims at random, and the computer at its level. Returns the player's last two turns,
@@ -286,12 +280,14 @@ test "a hint is the swim that looks best one reply ahead, unless that gives away
   var rng = random.new(u64(Int(level)))
   for _ in 0..30 {
     for warmup in last_two_turns(scale, opener, level, edit rng) {
-      hinted = hinted_move(warmup, level, rng)
+      hint = hint_at(warmup, level, rng)
       usual = warmup.best_move(edit rng)
-      if can_force_favor(after(warmup, usual), :player) or not can_force_favor(warmup, :player) {
-        expect hinted == usual
+      if can_force_favor(after(warmup, usual), :player) {
+        expect hint == Hint { is_won: true, move: usual }
+      } else if can_force_favor(warmup, :player) {
+        expect hint.is_won and can_force_favor(after(warmup, hint.move), :player)
       } else {
-        expect can_force_favor(after(warmup, hinted), :player)
+        expect hint == Hint { is_won: false, move: usual }
       }
     }
   }
@@ -300,7 +296,7 @@ test "a hint is the swim that looks best one reply ahead, unless that gives away
 // Tries every swim of the computer's, and ends with the proved verdict.
 fn do_hints_win(warmup: Warmup, level: Level, rng: Rng) -> Bool {
   match warmup.turn() {
-    some(:player) => do_hints_win(after(warmup, hinted_move(warmup, level, rng)), level, rng)
+    some(:player) => do_hints_win(after(warmup, hint_at(warmup, level, rng).move), level, rng)
     some(:computer) =>
       allowed_moves(warmup).all(move => do_hints_win(after(warmup, move), level, rng))
     none => favored_side(warmup.meadow.reach(), warmup.opener) is :player
@@ -547,8 +543,8 @@ fn Session.is_won_by_hints(self) -> Bool {
     line = if line_after(hint, "You can force a win with ") is some(links) {
       links[..1]
     } else {
-      (_, some(advice)) = hint.cut_text(" You might ") else return false
-      advice.cut('.').0.trim_prefix("swim ")
+      (_, some(way)) = hint.cut_text("You can force a win. One way is ") else return false
+      way.cut('.').0.trim_prefix("a ")
     }
 
     said = session.reply(line)

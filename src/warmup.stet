@@ -81,22 +81,29 @@ pub fn Warmup.best_move(self, edit rng: Rng) -> Move {
   (best else panic("passing is always allowed")).move
 }
 
-// The move that a hint suggests. It's `best_move`, unless that gives away a win that another keeps.
+// Whether the side that moves next can force a win of the whole game, and a move for it to make.
+pub type Advice = wins(Move) | loses(Move)
+
+// The move is `best_move`, unless that gives away a win that another keeps.
 // The computer doesn't look this far ahead, so that a careful player can sometimes outswim it.
-pub fn Warmup.advised_move(self, edit rng: Rng) -> Move {
+pub fn Warmup.advice(self, edit rng: Rng) -> Advice {
   usual = @best_move(edit rng)
-  @missed_win(usual) else usual
+  if @way_to_win(usual) is some(way) { :wins(way) } else { :loses(usual) }
 }
 
-// If this legal move gives away a forced win, returns the first move that would keep it: a pass, or
-// else by letter, and clockwise from east.
+// If this legal move gives away a forced win, returns the first move that would keep it.
 pub fn Warmup.missed_win(self, chosen: Move) -> Move? {
+  way = try @way_to_win(chosen)
+  if way == chosen { none } else { way }
+}
+
+// A move that keeps a forced win, or none if there's no win to keep. It's the preferred move if
+// that will do, and otherwise the first: a pass, or else by letter, and clockwise from east.
+fn Warmup.way_to_win(self, preferred: Move) -> Move? {
   var foresight = Foresight(@meadow.scale), outcomes = @outcomes()
-  outcomes.sort_by(outcome => outcome.move != chosen)
+  outcomes.sort_by(outcome => outcome.move != preferred)
   for Outcome { move, warmup } in outcomes {
-    if not foresight.favors_mover(warmup.meadow, warmup.swimmers, warmup.turns_left) {
-      return if move == chosen { none } else { move }
-    }
+    if not foresight.favors_mover(warmup.meadow, warmup.swimmers, warmup.turns_left) { return move }
   }
 
   none

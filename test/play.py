@@ -75,10 +75,10 @@ def promptly(say, line):
 
 def take_swim(say, follows_hint, rng):
     """Uses up one turn of swimming, and returns the reply."""
-    advice = re.search(r"You might (swim (\w \w+)|pass)\.", say("hint"))
-    if follows_hint and advice[2]:
-        heard = say(advice[2])
-        assert heard.startswith(f"You {advice[1]}.\n"), f"the hint was to {advice[1]}:\n{heard}"
+    advice = re.search(r"(?:One way is|You might) (?:swim |a )?(\w \w+|pass)\.", say("hint"))[1]
+    if follows_hint and advice != "pass":
+        heard = say(advice)
+        assert heard.startswith(f"You swim {advice}.\n"), f"the hint was {advice}:\n{heard}"
         return heard
 
     # A random swim is often refused.
@@ -96,7 +96,7 @@ def win_by_hints(say, heard):
     """Holds a retry to its word."""
     assert heard.startswith("Back to before ") and "You can force a win from here." in heard, heard
     while "Curious" not in heard:
-        advice = re.search(r"You might (?:swim )?(.+)\.|You can force a win with (\w)", say("hint"))
+        advice = re.search(r"You can force a win(?:\. One way is (?:a )?(.+)\.| with (\w))", say("hint"))
         heard = say(advice[1] or advice[2])
 
     assert "You win!" in heard, heard
@@ -171,7 +171,7 @@ assert perfect_results == {False, True}, "each side won some games"
 for seed in (6242, 13995, 16124, 16314):
     with started(["--size", "large", "--first", "--seed", str(seed)]) as (game, say):
         heard = say()
-        assert "You might" in promptly(say, "hint")
+        assert "Whatever you do, I can force a win." in promptly(say, "hint")
 
         # The game is lost from the start, so retry and the lesson have to search back that far.
         while "Curious" not in heard:
