@@ -230,7 +230,7 @@ test "the lesson says that the computer left its pairing to win at once, which i
     Pairs: B#C D#H E#F G#J
     Left out: I. These answers never let the other side get there.
     You linked C, so I linked its partner B.
-    You linked E, and I strayed from my pairing to I.
+    You linked E. Its partner F would have won too, but I won at once with I.
     That left you nobody within reach.
 
     You slipped at swim 4, with a pass. One way to win was A southeast.
@@ -965,4 +965,69 @@ test "a swim hint can suggest a pass in a game that's lost" with scenarios {
     The seahorses drift away. Goodbye!
     `
   expect_words("--size small --level easy --seed 21 --first", "hint, quit", words)
+}
+
+test "the lesson names the partner that was passed over for a link that won at once"
+    with scenarios {
+  words = `
+    I swim B east.
+    Your swim (2 left). Type one like "B ne", or pass. Resting: B.
+    You swim E southwest.
+    I swim J northwest.
+    Your swim (1 left). Type one like "B ne", or pass. Resting: B E J.
+    You swim N west.
+    The swims are over. The chain starts in my favor.
+    I open with A.
+    Chain: A
+    Your link. Within reach: D
+    You link D.
+    I link I.
+    Chain: A-D-I
+    Your link. Within reach: E
+    You link E.
+    I link M.
+    Chain: A-D-I-E-M
+    You cannot extend the chain. I win!
+    Curious about the pairing behind it? Type yes or no.
+    I linked A because a maximum matching could spare it, and paired up the rest:
+    Pairs: B#C D#I E#J F#G H#L K#N
+    Left out: M. These answers never let the other side get there.
+    You linked D, so I linked its partner I.
+    You linked E. Its partner J would have won too, but I won at once with M.
+    That left you nobody within reach.
+    You slipped at swim 4, with N west. One way to win was A east.
+    Try again from your last slip? Type yes or no.
+    The seahorses drift away. Goodbye!
+    `
+  expect_words("--seed 90", "E sw, N w, D, E, yes, no", words)
+}
+
+test "the lesson says that it linked the partner, if that's the link that won at once"
+    with scenarios {
+  words = `
+    I swim G east.
+    Your swim (2 left). Type one like "B ne", or pass. Resting: G.
+    You pass.
+    I swim D southeast.
+    Your swim (1 left). Type one like "B ne", or pass. Resting: D G.
+    You pass.
+    The swims are over. The chain starts in my favor.
+    I open with C.
+    Chain: C
+    Your link. Within reach: G
+    You link G.
+    I link D.
+    Chain: C-G-D
+    You cannot extend the chain. I win!
+    Curious about the pairing behind it? Type yes or no.
+    I linked C because a maximum matching could spare it, and paired up the rest:
+    Pairs: A#B D#G E#F H#I J#K L#N
+    Left out: M. These answers never let the other side get there.
+    You linked G, so I linked its partner D.
+    That left you nobody within reach.
+    You slipped at swim 2, with a pass. One way to win was B east.
+    Try again from your last slip? Type yes or no.
+    The seahorses drift away. Goodbye!
+    `
+  expect_words("--seed 2", "pass, pass, G, yes, no", words)
 }
