@@ -41,7 +41,7 @@ spec fn was_followed(plan: Plan, level: Level, reach: Reach, order: [Int]) -> Bo
 }
 
 // The plan's pairing was a winning one when it was taken up, and was only left on the computer's
-// turn, for another link than the partner.
+// turn, for another link than the partner, after which the player could force a win.
 spec fn was_sound(plan: Plan, reach: Reach, order: [Int]) -> Bool {
   plan.since <= order.size
     and beats_mover(plan.pairing, reach, order[..plan.since])
@@ -49,6 +49,7 @@ spec fn was_sound(plan: Plan, reach: Reach, order: [Int]) -> Bool {
       plan.since < at < order.size
         and (at - plan.since) % 2 == 1
         and plan.pairing.partner(order[at - 1]) != order[at]
+        and mover_wins(reach, order[..at + 1])
     }
 }
 
@@ -210,6 +211,35 @@ pub fn Duel.play(edit self, link: Int, edit rng: Rng) {
     }
   } else if answer_afresh(edit @chain, @level, edit rng) is some(new_plan) {
     @plans.push(new_plan)
+  }
+}
+
+// The link at this position is one that the computer made while it held this plan.
+pub spec fn is_answer_under(plan: Plan, order: [Int], at: Int) -> Bool {
+  plan.since < at < order.size and (at - plan.since) % 2 == 1 and was_held(plan, at - 1)
+}
+
+// Whatever the computer linked there, the partner was a legal answer, and a winning one.
+pub proof fn partner_would_win(duel: Duel, plan: Plan, at: Int) {
+  require duel.plans.has(plan), is_answer_under(plan, duel.chain.order, at)
+  decreases at
+
+  spec reach = duel.chain.reach
+  spec order = duel.chain.order
+  claim plan.pairing.partner(order[at - 1]) is some(partner)
+    and is_legal(reach, order[..at], partner)
+    and beats_mover(plan.pairing, reach, order[..at] + [partner])
+    and not mover_wins(reach, order[..at] + [partner])
+
+  if at > plan.since + 1 {
+    partner_would_win(duel, plan, at - 2)
+    prove order[..at - 2] + [order[at - 2]] == order[..at - 1]
+  }
+
+  partner_answers(plan.pairing, reach, order[..at - 1], order[at - 1])
+  prove order[..at - 1] + [order[at - 1]] == order[..at]
+  if plan.pairing.partner(order[at - 1]) is some(partner) {
+    pairing_wins(plan.pairing, reach, order[..at] + [partner])
   }
 }
 

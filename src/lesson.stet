@@ -1,6 +1,6 @@
 // What the computer explains after a game.
 import ./chain { Chain }
-import ./duel { Duel, Plan, Side, is_players_turn }
+import ./duel { Duel, Plan, Side, is_answer_under, is_players_turn, partner_would_win }
 import ./meadow { Meadow }
 import ./pairing { Pairing, beats_mover, mover_wins }
 import ./picture { alternatives, name, names, swim_name }
@@ -26,6 +26,8 @@ pub fn teach(swims: [Swim], meadow: Meadow, duel: Duel) -> Text {
 }
 
 fn computers_pairing(meadow: Meadow, duel: Duel, plan: Plan) -> Text {
+  proved require duel.plans.has(plan)
+
   start = duel.chain.as_it_was(plan.since)
   heading = match start.order.last() {
     some(end) =>
@@ -35,19 +37,35 @@ fn computers_pairing(meadow: Meadow, duel: Duel, plan: Plan) -> Text {
 
   var lines: List<Text> = [heading, exhibit(meadow, start, plan.pairing)]
   order = duel.chain.order
-  for at in plan.since + 1..order.size by 2 {
-    if plan.pairing.partner(order[at - 1]) != order[at] {
-      lines.push(
-        "You linked {name(order[at - 1])}, and I strayed from my pairing to {name(order[at])}."
-      )
-      break
-    }
-
-    lines.push("You linked {name(order[at - 1])}, so I linked its partner {name(order[at])}.")
+  for at in plan.since + 1..=(plan.dropped_at else order.size - 1) by 2 {
+    (link, answer) = (name(order[at - 1]), name(order[at]))
+    lines.push(match answer_at(duel, plan, at) {
+      :partner => "You linked {link}, so I linked its partner {answer}."
+      :strayed => "You linked {link}, and I strayed from my pairing to {answer}."
+    })
   }
 
   if plan.dropped_at is none { lines.push("That left you nobody within reach.") }
   lines.join("\n")
+}
+
+// What the computer did with a link of the player's, while it held a pairing.
+type Answer = partner | strayed
+
+fn answer_at(duel: Duel, plan: Plan, at: Int) -> Answer {
+  proved require duel.plans.has(plan) and is_answer_under(plan, duel.chain.order, at)
+  spec order = duel.chain.order
+  claim (result is :partner) == (plan.pairing.partner(order[at - 1]) == order[at])
+
+  // Only a mistake is called one.
+  claim (result is :strayed) == is_slip(duel.chain, at)
+
+  proof partner_would_win(duel, plan, at)
+  if plan.pairing.partner(duel.chain.order[at - 1]) == duel.chain.order[at] {
+    :partner
+  } else {
+    :strayed
+  }
 }
 
 // The computer never had a plan, so this shows the first pairing that would have beaten it.

@@ -1,9 +1,10 @@
 import random
 import ./duel { Level, Side }
 import ./meadow { Scale }
-import ./plain { can_force_win, links_that_win }
+import ./plain { can_force_win, legal_links, links_that_win }
 import ./reader { letter, line_after, lines_seen, number, picture_in, seahorses_in }
 import ./samples { forked_meadow }
+import ./warmup { Warmup }
 
 fn lesson_after(links: [Int], level: Level = :perfect) -> Text {
   var rng = random.new(1)
@@ -87,10 +88,7 @@ test "after any game, the pairs shown are a maximum matching, and the slips are 
       parts[at].lines().first_where(line => line.starts_with("Pairs:")) else panic("it lists them")
     expect pairs.count("#")
       == most_pairs(reach.lines.filter(((a, b)) => not used.has(a) and not used.has(b)))
-    has_left_it_to_win = level is :perfect
-      and plan.since < order.size
-      and plan.pairing.partner(order[order.size - 2]) != order[order.size - 1]
-    expect parts[at].contains("I strayed") == (plan.dropped_at is not none or has_left_it_to_win)
+    expect parts[at].contains("I strayed") == (plan.dropped_at is not none)
     for line in parts[at].lines() {
       [_, _, link, "so", _, _, _, _, answer] = line.words().list() else continue
       expect pairs.contains("{link[..1]}#{answer[..1]}")
@@ -203,13 +201,8 @@ test "the pairs that are listed and drawn are a maximum matching, and win for th
   }
 }
 
-test "the computer's answers are told as they were played, until it strays from the pairs listed" (
-  scale: Scale,
-  opener: Side,
-  level: Level,
-  seed: u32,
-) {
-  (meadow, duel) = finished_game(scale, opener, level, seed)
+// Compares what a game's lesson says of each of the computer's answers with the model.
+fn expect_models_answers(meadow: Meadow, duel: Duel) {
   lesson = teach([], meadow, duel)
   if lesson.contains("You could have used") { return }
   order = duel.chain.order
@@ -219,27 +212,62 @@ test "the computer's answers are told as they were played, until it strays from 
     var story = List<Text>(), has_strayed = false
     for at in size_shown(part, order)..order.size by 2 {
       (link, answer) = (order[at], order[at + 1])
-      has_strayed = not pairs.has((min(link, answer), max(link, answer)))
+      (a, b) = pairs.first_where(((a, b)) => a == link or b == link) else panic("it has a partner")
+      partner = if a == link { b } else { a }
+      winning = links_that_win(duel.chain.reach, order[..at + 1])
+      expect winning.has(partner)
+      has_strayed = not winning.has(answer)
       if has_strayed {
         story.push("You linked {letter(link)}, and I strayed from my pairing to {letter(answer)}.")
         break
       }
 
-      story.push("You linked {letter(link)}, so I linked its partner {letter(answer)}.")
+      if answer == partner {
+        story.push("You linked {letter(link)}, so I linked its partner {letter(answer)}.")
+      } else {
+        expect duel.level is :perfect and legal_links(duel.chain.reach, order[..at + 2]).is_empty()
+        story.push(
+          "You linked {letter(link)}. Its partner {letter(partner)} would have won too,"
+            + " but I won at once with {letter(answer)}."
+        )
+      }
     }
 
     has_won = index == parts.size - 1 and duel.winner() == :computer
     if has_won { story.push("That left you nobody within reach.") }
     told = part.lines().filter(line => line.starts_with("You linked") or line.starts_with("That"))
     expect told.join("\n") == story.join("\n")
-
-    // Only at full strength may it stray and win, and then only with the last link of all.
-    if level is :perfect {
+    expect has_strayed == not has_won
+    if duel.level is :perfect {
       expect has_won and story.size == (order.size - size_shown(part, order)) / 2 + 1
-    } else {
-      expect has_strayed == not has_won
     }
   }
+}
+
+test "the computer's answers are told as they were played, and only a mistake is called straying" (
+  scale: Scale,
+  opener: Side,
+  level: Level,
+  seed: u32,
+) {
+  (meadow, duel) = finished_game(scale, opener, level, seed)
+  expect_models_answers(meadow, duel)
+}
+
+// Drawn games seldom have a link that wins at once and isn't the partner. It takes a seahorse that
+// the pairing leaves out, which a dealt herd always has.
+test "at full strength it never strays, and each partner that it passes over would have won" {
+  scale = each(Scale.all)
+  var rng = random.new(1), passed_over = 0
+  for _ in 0..100 {
+    meadow = Warmup.deal(scale, :computer, edit rng).meadow
+    var duel = Duel.start(meadow.reach(), :computer, :perfect, edit rng)
+    while rng.choice(duel.chain.choices()) is some(link) { duel.play(link, edit rng) }
+    expect_models_answers(meadow, duel)
+    passed_over += teach([], meadow, duel).count("would have won too")
+  }
+
+  expect passed_over > 0
 }
 
 // The computer has a pairing just while the player can't force a win, so it takes one up whenever
