@@ -23,6 +23,8 @@ None.
 15. A swim hint says that I can force a win just when I can, and then the move that it names keeps
     the win.
 16. `hint` and `retry` never disagree about a turn, from my first swim in the large meadow on.
+17. The lesson says "strayed" only of a link that gave away a win, and a partner that it says would
+    have won really would.
 
 ## Other rules that a player would notice
 - The meadow is a triangular grid, and a seahorse reaches the six spots around it. So lines never
@@ -55,8 +57,9 @@ None.
 - The lesson tells each pairing up to where the computer strayed or won, with one empty line
   between them. If it never had one, the lesson shows one that the player could have used. After
   the last, it names each slip of either side's, oldest first, so the swims come before the links.
-- If the computer left its pairing to win at once, the lesson says that it strayed to that link, and
-  that this left me nobody within reach. That's no slip, and no new pairing is shown for it.
+- If the computer left its pairing to win at once, the lesson names that link, and says that the
+  partner would have won too, in the same words whether or not it would have won at once. That's no
+  slip, and no new pairing is shown for it.
 - A move is a swim, a pass or a link. It's a slip if its maker could force a win of the game before
   it, and couldn't after it. Hints and refused lines aren't moves.
 - The lesson numbers the swims from 1, counting both sides' turns and passes. The way to win that it

@@ -130,7 +130,10 @@ The lesson:
   Whenever it was your link and you couldn't force a win, the record has a pairing for that moment.
   So the computer never wins without one.
 - Each pairing was a winning one. The computer answered each of your links with its partner, until
-  the game ended or it strayed from that pairing. At full strength it strays only to win at once.
+  the game ended or it left that pairing. At full strength it leaves one only to win at once.
+- Of the computer's answers while it held a pairing, the lesson finds that it "strayed" with just
+  those that gave away a win. Where it finds that another link than the partner won at once, that
+  link did, and the partner would have won too.
 - If the computer never had a pairing, there's one that would have won for you, and the lesson takes
   it from the first moment that one would have.
 - The slips that the lesson finds in the chain are just the links that gave away a win, each with

@@ -1,5 +1,5 @@
 // What the computer explains after a game.
-import ./chain { Chain }
+import ./chain { Chain, is_legal, wins_at_once }
 import ./duel { Duel, Plan, Side, is_answer_under, is_players_turn, partner_would_win }
 import ./meadow { Meadow }
 import ./pairing { Pairing, beats_mover, mover_wins }
@@ -42,6 +42,8 @@ fn computers_pairing(meadow: Meadow, duel: Duel, plan: Plan) -> Text {
     lines.push(match answer_at(duel, plan, at) {
       :partner => "You linked {link}, so I linked its partner {answer}."
       :strayed => "You linked {link}, and I strayed from my pairing to {answer}."
+      :won_at_once(partner) => "You linked {link}. Its partner {name(partner)} would have won too,"
+        + " but I won at once with {answer}."
     })
   }
 
@@ -50,7 +52,7 @@ fn computers_pairing(meadow: Meadow, duel: Duel, plan: Plan) -> Text {
 }
 
 // What the computer did with a link of the player's, while it held a pairing.
-type Answer = partner | strayed
+type Answer = partner | strayed | won_at_once(passed_over: Int)
 
 fn answer_at(duel: Duel, plan: Plan, at: Int) -> Answer {
   proved require duel.plans.has(plan) and is_answer_under(plan, duel.chain.order, at)
@@ -60,12 +62,19 @@ fn answer_at(duel: Duel, plan: Plan, at: Int) -> Answer {
   // Only a mistake is called one.
   claim (result is :strayed) == is_slip(duel.chain, at)
 
-  proof partner_would_win(duel, plan, at)
-  if plan.pairing.partner(duel.chain.order[at - 1]) == duel.chain.order[at] {
-    :partner
-  } else {
-    :strayed
+  // The link did end the game, and the partner that's named would have won too.
+  claim if result is :won_at_once(partner) {
+    wins_at_once(duel.chain.reach, order[..at], order[at])
+      and plan.pairing.partner(order[at - 1]) == partner
+      and is_legal(duel.chain.reach, order[..at], partner)
+      and not mover_wins(duel.chain.reach, order[..at] + [partner])
   }
+
+  proof partner_would_win(duel, plan, at)
+  partner = plan.pairing.partner(duel.chain.order[at - 1])
+    else panic("a winning pairing answers every link")
+  if partner == duel.chain.order[at] { return :partner }
+  if plan.dropped_at == at { :strayed } else { :won_at_once(partner) }
 }
 
 // The computer never had a plan, so this shows the first pairing that would have beaten it.
