@@ -231,13 +231,9 @@ pub proof fn partner_would_win(duel: Duel, plan: Plan, at: Int) {
     and beats_mover(plan.pairing, reach, order[..at] + [partner])
     and not mover_wins(reach, order[..at] + [partner])
 
-  if at > plan.since + 1 {
-    partner_would_win(duel, plan, at - 2)
-    prove order[..at - 2] + [order[at - 2]] == order[..at - 1]
-  }
-
+  // The answer before this one was the partner, so the pairing still won when the player linked.
+  if at > plan.since + 1 { partner_would_win(duel, plan, at - 2) }
   partner_answers(plan.pairing, reach, order[..at - 1], order[at - 1])
-  prove order[..at - 1] + [order[at - 1]] == order[..at]
   if plan.pairing.partner(order[at - 1]) is some(partner) {
     pairing_wins(plan.pairing, reach, order[..at] + [partner])
   }
