@@ -1,8 +1,9 @@
 // These tests run the real main on a simulated machine.
 import server/scenarios { CommandResult, becomes_true, run_command, start_command }
 import ./duel { Side }
+import ./recorded/replay { expect_lesson, expect_words, replay }
 
-fn with_game(scene: fn()) { scenarios.run(main, autostart: false, scene) }
+pub fn with_game(scene: fn()) { scenarios.run(main, autostart: false, scene) }
 
 test "each line is answered before the next is typed" with scenarios {
   with_game(() => {
@@ -70,16 +71,6 @@ test "a bad option is refused" with scenarios {
   })
 }
 
-// Plays a game to its end, and compares the lesson as far as its closing paragraph.
-fn expect_lesson(arguments: Str, typed: Str, lesson: Str) {
-  with_game(() => {
-    played = run_command(arguments, input: "{typed}\nyes\n")
-    expect played.exit_code == 0
-    expect played.stdout.contains("Type yes or no.\n\n{lesson}\n\nThe trick is a maximum matching")
-    expect played.stdout.count("The trick is") == 1
-  })
-}
-
 test "the lesson shows a pairing that was used, before one that came with the last link"
     with scenarios {
   lesson = `
@@ -121,7 +112,7 @@ test "the lesson shows a pairing that was used, before one that came with the la
     I slipped at link 4, with J. The way to win was A.
     You slipped at link 5, with H. The way to win was F.
     `
-  expect_lesson("--size small --level easy --seed 1404 --first", "g nw\ni sw\nb\ng\nh", lesson)
+  expect_lesson("--size small --level easy --seed 1404 --first", "g nw, i sw, b, g, h, yes", lesson)
 }
 
 test "the lesson shows a pairing that was dropped at once, before one with no pairs"
@@ -165,7 +156,7 @@ test "the lesson shows a pairing that was dropped at once, before one with no pa
     I slipped at link 5, with G. The way to win was H.
     You slipped at link 6, with I. The way to win was C.
     `
-  expect_lesson("--size small --level easy --seed 1059", "pass\npass\nD\nF\nI", lesson)
+  expect_lesson("--size small --level easy --seed 1059", "pass, pass, D, F, I, yes", lesson)
 }
 
 test "the lesson shows both pairings of a computer that strayed twice and lost" with scenarios {
@@ -208,7 +199,11 @@ test "the lesson shows both pairings of a computer that strayed twice and lost" 
     You slipped at link 3, with J. The way to win was I.
     I slipped at link 6, with D. The way to win was A.
     `
-  expect_lesson("--size small --level easy --seed 1631 --first", "pass\npass\nF\nJ\nE\nC", lesson)
+  expect_lesson(
+    "--size small --level easy --seed 1631 --first",
+    "pass, pass, F, J, E, C, yes",
+    lesson,
+  )
 }
 
 test "the lesson says that the computer left its pairing to win at once, which is no slip"
@@ -235,38 +230,37 @@ test "the lesson says that the computer left its pairing to win at once, which i
 
     You slipped at swim 4, with a pass. One way to win was A southeast.
     `
-  expect_lesson("--size small --seed 162", "pass\npass\nC\nE", lesson)
+  expect_lesson("--size small --seed 162", "pass, pass, C, E, yes", lesson)
 }
 
 // Looking one reply ahead gives away the first three. In the last, no swim keeps the win.
 test "the hint suggests the swim that keeps a win" with scenarios {
   (arguments, typed, hint) = each(
-    ("--seed 80", "", "You can force a win. One way is G southeast."),
-    ("--seed 481 --first", "", "You can force a win. One way is K west."),
-    ("--size large --seed 19", "pass\n", "You can force a win. One way is A southeast."),
+    ("--seed 80", "hint", "You can force a win. One way is G southeast."),
+    ("--seed 481 --first", "hint", "You can force a win. One way is K west."),
+    ("--size large --seed 19", "pass, hint", "You can force a win. One way is A southeast."),
     (
       "--size large --seed 0 --first",
-      "",
+      "hint",
       "Whatever you do, I can force a win. You might swim B east.",
     ),
   )
   with_game(() => {
-    said = run_command(arguments, input: "{typed}hint\n").stdout
-    expect said.contains(" along the lines.\n{hint}\nYour swim")
+    expect replay(arguments, typed).contains(" along the lines.\n{hint}\nYour swim")
   })
 }
 
 test "the swim that a hint suggests can be typed as it's worded" with scenarios {
   with_game(() => {
-    said = run_command("--seed 80", input: "hint\nG southeast\n").stdout
+    said = replay("--seed 80", "hint, G southeast")
     expect said.contains("You swim G southeast.\nI swim E southeast.\n")
   })
 }
 
 test "a direction in full gets the replies that its short form does" with scenarios {
   with_game(() => {
-    played = run_command("--seed 5", input: "H north\nH East\nh west\nd NORTHEAST\nK east\nquit\n")
-    expect played == run_command("--seed 5", input: "H n\nH e\nh w\nd ne\nK e\nquit\n")
+    said = replay("--seed 5", "H north, H East, h west, d NORTHEAST, K east, quit")
+    expect said == replay("--seed 5", "H n, H e, h w, d ne, K e, quit")
     for reply in [
       "I need a seahorse's letter and one of e, se, sw, w, nw and ne.",
       "You swim H east.\nI swim M west.",
@@ -274,22 +268,8 @@ test "a direction in full gets the replies that its short form does" with scenar
       "You swim D northeast.",
       "The swims are over.",
     ] {
-      expect played.stdout.contains("\n{reply}\n")
+      expect said.contains("\n{reply}\n")
     }
-  })
-}
-
-// Compares all that's said after the opening words, but for pictures and the lesson's last
-// paragraph, which other tests read. `typed` has a comma between lines.
-fn expect_words(arguments: Str, typed: Str, words: Str) {
-  with_game(() => {
-    played = run_command(arguments, input: "{typed.replace(", ", "\n")}\n")
-    said = played.stdout.cut_text("Type help for the commands.\n").1 else panic("it opens so")
-    spoken = said.split_text("\n\n")
-      .filter(paragraph => not paragraph.starts_with("The trick is"))
-      .flat_map(paragraph => paragraph.lines())
-      .filter(line => not line.is_empty() and not line.starts_with("   "))
-    expect played.exit_code == 0 and spoken.join("\n") == words
   })
 }
 
@@ -676,11 +656,11 @@ test "undo and retry work at the offer of another try, in the large meadow" with
 
 test "a lesson with several pairings ends with the offer too" with scenarios {
   (arguments, typed) = each(
-    ("--size small --level easy --seed 1404 --first", "g nw\ni sw\nb\ng\nh\nyes\n"),
-    ("--size small --level easy --seed 1059", "pass\npass\nD\nF\nI\nyes\n"),
+    ("--size small --level easy --seed 1404 --first", "g nw, i sw, b, g, h, yes"),
+    ("--size small --level easy --seed 1059", "pass, pass, D, F, I, yes"),
   )
   with_game(() => {
-    expect run_command(arguments, input: typed).stdout
+    expect replay(arguments, typed)
       .ends_with("leaves out.\n\nTry again from your last slip? Type yes or no.\n")
   })
 }
