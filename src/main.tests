@@ -63,10 +63,40 @@ test "a line that isn't text is only an unknown command" with scenarios {
   })
 }
 
-test "a bad option is refused" with scenarios {
-  arguments = each("--level hard", "--size 12", "--seed -1", "extra")
+test "a line may end with CR LF, and the last needs no ending" with scenarios {
+  with_game(() => {
+    played = run_command("--seed 5", input: "h e\r\nd ne\r\nk")
+    expect played == run_command("--seed 5", input: "h e\nd ne\nk\n")
+    expect played.exit_code == 0 and played.stdout.contains("\nYou link K.\nI link G.\n")
+    expect played.stdout.ends_with("\nChain: J-K-G\nYour link. Within reach: C F\n")
+  })
+}
+
+test "--help lists the options" with scenarios {
+  usage = `
+    usage: seahorse-chain [options]
+    A duel of linked tails. Whoever cannot extend the chain loses.
+      --level NAME  how well the computer plays (one of easy, medium, perfect) (perfect by default)
+      --size NAME   a herd of 10, 14 or 20 (one of small, medium, large) (medium by default)
+      --first       swim first and open the chain, which is the harder side
+      --seed N      play the meadow with this number
+      -h, --help
+    `
+  with_game(() => {
+    expect run_command("--help") == CommandResult { exit_code: 0, stdout: "{usage}\n" }
+  })
+}
+
+test "a bad option is refused, and the message says what's wrong" with scenarios {
+  (arguments, fault) = each(
+    ("--level hard", "--level"),
+    ("--size 12", "--size"),
+    ("--seed -1", "--seed"),
+    ("extra", "operands"),
+  )
   with_game(() => {
     played = run_command(arguments)
     expect played.exit_code == 2 and played.stdout == ""
+    expect played.stderr.contains(fault)
   })
 }

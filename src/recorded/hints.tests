@@ -121,3 +121,64 @@ test "a swim hint can suggest a pass in a game that's lost" with scenarios {
     `
   expect_words("--size small --level easy --seed 21 --first", "hint, quit", words)
 }
+
+test "a pass can be the way to win from the first swim in the large meadow" with scenarios {
+  words = `
+    I swim M southeast.
+    Your swim (3 left). Type one like "B ne", or pass. Resting: M.
+    I open, so you want a herd that can all be paired up along the lines.
+    You can force a win. One way is a pass.
+    Your swim (3 left). Type one like "B ne", or pass. Resting: M.
+    The seahorses drift away. Goodbye!
+    `
+  expect_words("--size large --seed 629", "hint, quit", words)
+}
+
+test "following every hint wins a whole game in the large meadow" with scenarios {
+  words = `
+    I swim S northwest.
+    Your swim (3 left). Type one like "B ne", or pass. Resting: S.
+    I open, so you want a herd that can all be paired up along the lines.
+    You can force a win. One way is D southwest.
+    Your swim (3 left). Type one like "B ne", or pass. Resting: S.
+    You swim D southwest.
+    I swim I northwest.
+    Your swim (2 left). Type one like "B ne", or pass. Resting: D I S.
+    I open, so you want a herd that can all be paired up along the lines.
+    You can force a win. One way is R northeast.
+    Your swim (2 left). Type one like "B ne", or pass. Resting: D I S.
+    You swim R northeast.
+    I swim E west.
+    Your swim (1 left). Type one like "B ne", or pass. Resting: D E I R S.
+    I open, so you want a herd that can all be paired up along the lines.
+    You can force a win. One way is K southeast.
+    Your swim (1 left). Type one like "B ne", or pass. Resting: D E I R S.
+    You swim K southeast.
+    The swims are over. The chain starts in your favor, if you can keep it so.
+    I open with L.
+    Chain: L
+    Your link. Within reach: G M Q S
+    You can force a win with M.
+    Your link. Within reach: G M Q S
+    You link M.
+    I link Q.
+    Chain: L-M-Q
+    Your link. Within reach: S T
+    You can force a win with T.
+    Your link. Within reach: S T
+    You link T.
+    Chain: L-M-Q-T
+    I cannot extend the chain. You win!
+    Curious about the pairing behind it? Type yes or no.
+    I never followed a winning pairing. You could have used this one from the start:
+    Pairs: A#C B#E D#I F#G H#N J#R K#S L#M O#P Q#T
+    Nobody was left out, so every link had an answer.
+    Nobody slipped: the winner could force it from the first swim.
+    The seahorses drift away. Goodbye!
+    `
+  expect_words(
+    "--size large --seed 487",
+    "hint, D southwest, hint, R northeast, hint, K southeast, hint, M, hint, T, yes",
+    words,
+  )
+}

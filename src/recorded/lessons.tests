@@ -199,6 +199,38 @@ test "the lesson names the partner that was passed over for a link that won at o
   expect_words("--seed 90", "E sw, N w, D, E, yes, no", words)
 }
 
+test "the lesson names a partner that was passed over in the large meadow" with scenarios {
+  words = `
+    I swim T east.
+    Your swim (3 left). Type one like "B ne", or pass. Resting: T.
+    You pass.
+    I swim K southeast.
+    Your swim (2 left). Type one like "B ne", or pass. Resting: K T.
+    You pass.
+    I swim H southwest.
+    Your swim (1 left). Type one like "B ne", or pass. Resting: H K T.
+    You pass.
+    The swims are over. The chain starts in my favor.
+    I open with K.
+    Chain: K
+    Your link. Within reach: R
+    You link R.
+    I link T.
+    Chain: K-R-T
+    You cannot extend the chain. I win!
+    Curious about the pairing behind it? Type yes or no.
+    I linked K because a maximum matching could spare it, and paired up the rest:
+    Pairs: A#G B#C D#I E#F H#L J#N M#O P#S Q#R
+    Left out: T. These answers never let the other side get there.
+    You linked R. Its partner Q would have won too, but I won at once with T.
+    That left you nobody within reach.
+    You slipped at swim 4, with a pass. One way to win was E southeast.
+    Try again from your last slip? Type yes or no.
+    The seahorses drift away. Goodbye!
+    `
+  expect_words("--size large --seed 13", "pass, pass, pass, R, yes, n", words)
+}
+
 test "the lesson says that it linked the partner, if that's the link that won at once"
     with scenarios {
   words = `
