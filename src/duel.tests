@@ -1,4 +1,4 @@
-import ./plain { can_force_win, legal_links, links_that_win, links_that_win_at_once }
+import ./slow_chain_model { can_force_win, legal_links, links_that_win, links_that_win_at_once }
 
 type Count = Int where 1 <= it <= 10
 

@@ -2,7 +2,7 @@ import random
 import ./chain { Chain }
 import ./duel { Side }
 import ./meadow { Direction }
-import ./swims { after, allowed_moves, can_force_favor }
+import ./slow_swim_model { after, allowed_moves, can_force_favor }
 import ./verdict { judge }
 import ./warmup { Warmup }
 

@@ -1,7 +1,7 @@
 import random
 import ./duel { Level, Side }
 import ./meadow { Scale }
-import ./plain { can_force_win, legal_links, links_that_win }
+import ./slow_chain_model { can_force_win, legal_links, links_that_win }
 import ./reader { letter, line_after, lines_seen, number, picture_in, seahorses_in }
 import ./samples { forked_meadow }
 import ./warmup { Warmup }

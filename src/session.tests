@@ -1,9 +1,9 @@
 import random
 import ./meadow { Direction, Scale, Spot }
-import ./plain { can_force_win, legal_links, links_that_win }
+import ./slow_chain_model { can_force_win, legal_links, links_that_win }
 import ./reader { letter, line_after, lines_seen, number, picture_in, seahorses_in }
 import ./samples { forked_meadow }
-import ./swims { after, allowed_moves, can_force_favor, is_slip }
+import ./slow_swim_model { after, allowed_moves, can_force_favor, is_slip }
 
 fn player_first(level: Level = :perfect) -> Session {
   var session = Session.start(Warmup(forked_meadow(), :player), level, random.new(1))

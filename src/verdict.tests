@@ -1,5 +1,5 @@
 import random { Rng }
-import ./plain { can_force_win, legal_links, numbered_reach }
+import ./slow_chain_model { can_force_win, legal_links, numbered_reach }
 
 fn expect_right_verdict(chain: Chain) {
   expect (judge(chain) is :wins(_, _)) == can_force_win(chain.reach, chain.order)

@@ -1,6 +1,6 @@
-import ./plain { can_force_win }
+import ./slow_chain_model { can_force_win }
 import ./samples { forked_meadow }
-import ./swims { after, allowed_moves }
+import ./slow_swim_model { after, allowed_moves }
 
 test "the sides take turns, beginning with the opener" {
   (opener, second) = each((Side.player, Side.computer), (:computer, :player))
