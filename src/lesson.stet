@@ -5,7 +5,7 @@ import ./meadow { Meadow }
 import ./pairing { Pairing, beats_mover, mover_wins }
 import ./picture { alternatives, name, names, swim_name }
 import ./verdict { are_winning_links, gives_away_win, judge, winning_links }
-import ./warmup { Swim }
+import ./warmup { SwimTurn }
 
 const principle = """
   The trick is a maximum matching: as many separate pairs as the lines allow.
@@ -13,7 +13,7 @@ const principle = """
   link a seahorse that some maximum matching of the unused ones leaves out.
   """
 
-pub fn teach(swims: [Swim], meadow: Meadow, duel: Duel) -> Text {
+pub fn teach(swims: [SwimTurn], meadow: Meadow, duel: Duel) -> Text {
   require duel.winner() is not none
 
   story = if duel.plans.is_empty() {
@@ -139,7 +139,7 @@ fn exhibit(meadow: Meadow, chain: Chain, pairing: Pairing) -> Text {
   "\n{picture.of_chain(meadow, chain, pairs)}\n\nPairs: {listed}\n{remark}"
 }
 
-fn turning_points(swims: [Swim], duel: Duel) -> Text {
+fn turning_points(swims: [SwimTurn], duel: Duel) -> Text {
   lines = swim_slips_told(swims) + link_slips_told(duel)
   if lines.is_empty() {
     return "Nobody slipped: the winner could force it from the first swim."
@@ -148,9 +148,9 @@ fn turning_points(swims: [Swim], duel: Duel) -> Text {
   lines.join("\n")
 }
 
-fn swim_slips_told(swims: [Swim]) -> List<Text> {
+fn swim_slips_told(swims: [SwimTurn]) -> List<Text> {
   var lines = List<Text>()
-  for at, Swim { before, move } in swims {
+  for at, SwimTurn { before, move } in swims {
     way = before.missed_win(move) else continue
     side = before.turn() else panic("it was someone's swim")
     lines.push(

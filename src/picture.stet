@@ -1,7 +1,7 @@
 // Draws the meadow as lines of ASCII.
 import ./chain { Chain }
 import ./meadow { Meadow, Spot }
-import ./warmup { Move }
+import ./warmup { SwimOrPass }
 
 const letters = "ABCDEFGHIJKLMNOPQRSTUVWXYZ"
 
@@ -18,7 +18,7 @@ pub fn alternatives(seahorses: [Int]) -> Text {
   "{names(seahorses[..last], ", ")} or {name(seahorses[last])}"
 }
 
-pub fn swim_name(move: Move) -> Text {
+pub fn swim_name(move: SwimOrPass) -> Text {
   match move {
     :swim(seahorse, direction) => "{name(seahorse)} {direction.in_full}"
     :pass => "a pass"

@@ -8,7 +8,7 @@ import ./meadow { Meadow, Obstacle, is_reach_of }
 import ./pairing { mover_wins }
 import ./picture { alternatives, name, names, swim_name }
 import ./verdict { gives_away_win, winning_links }
-import ./warmup { AlreadySwam, Move, Swim, Warmup, is_allowed }
+import ./warmup { AlreadySwam, SwimOrPass, SwimTurn, Warmup, is_allowed }
 
 const rules = """
   Seahorses joined by a line can reach each other. First we take turns moving a
@@ -41,13 +41,14 @@ data Game {
   meadow: Meadow,
   rng: Rng,
   phase: Phase,
-  swims: List<Swim> = [],  // Both sides', oldest first.
+  swims: List<SwimTurn> = [],  // Both sides', oldest first.
 }
 
-type Play = swim(Move) | link(Int)
+// Hints, takebacks and refused lines aren't moves.
+type Move = swim(SwimOrPass) | link(Int)
 
 // A move of the player's, with the game as it was when they were asked for it.
-data Turn { before: Game, play: Play }
+data Turn { before: Game, move: Move }
 
 pub type Session {
   level: Level,
@@ -96,8 +97,8 @@ spec fn is_legal_move(phase: Phase, command: Command) -> Bool {
   }
 }
 
-spec fn command_for(play: Play) -> Command {
-  match play {
+spec fn command_for(move: Move) -> Command {
+  match move {
     :swim(:swim(seahorse, direction)) => :swim(seahorse, direction)
     :swim(:pass) => :pass
     :link(link) => :link(link)
@@ -106,7 +107,7 @@ spec fn command_for(play: Play) -> Command {
 
 // A swim was made during the swims, and a link where the chain allowed it.
 spec fn is_in_place(turn: Turn) -> Bool {
-  match (turn.before.phase, turn.play) {
+  match (turn.before.phase, turn.move) {
     (:swimming(_), :swim(_)) => true
     (:linking(duel), :link(link)) => is_legal(duel.chain.reach, duel.chain.order, link)
     else => false
@@ -126,7 +127,7 @@ spec fn is_back_at(before: Session, at: Int, after: Session) -> Bool {
 
 // The player could force a win before this turn's link, and the computer could after it.
 spec fn is_link_slip(turn: Turn) -> Bool {
-  (:linking(duel), :link(link)) = (turn.before.phase, turn.play) else return false
+  (:linking(duel), :link(link)) = (turn.before.phase, turn.move) else return false
   mover_wins(duel.chain.reach, duel.chain.order)
     and mover_wins(duel.chain.reach, duel.chain.order + [link])
 }
@@ -138,7 +139,7 @@ spec fn is_retried(before: Session, after: Session) -> Bool {
     is_unchanged(before, after) and every turn in before.turns { not is_link_slip(turn) }
   } else {
     is_back_at(before, at, after)
-      and (before.turns[at].play is :swim(_) or is_link_slip(before.turns[at]))
+      and (before.turns[at].move is :swim(_) or is_link_slip(before.turns[at]))
       and every later in at + 1..before.turns.size { not is_link_slip(before.turns[later]) }
   }
 }
@@ -189,7 +190,7 @@ pub fn Session.hear(edit self, line: Str) {
     @turns.last() is some(turn)
       and @turns == old @turns + [turn]
       and turn.before == old @game
-      and command_for(turn.play) == typed
+      and command_for(turn.move) == typed
   } else {
     @turns.is_prefix_of(old @turns)
   }
@@ -250,7 +251,7 @@ pub fn Session.hear(edit self, line: Str) {
   }
 }
 
-fn Session.swim(edit self, before: Warmup, move: Move) {
+fn Session.swim(edit self, before: Warmup, move: SwimOrPass) {
   proved require @game.phase == :swimming(before)
   claim if is_allowed(before, move) {
     is_one_round_later(before, @game.phase)
@@ -269,8 +270,8 @@ fn Session.swim(edit self, before: Warmup, move: Move) {
     return
   }
 
-  @turns.push(Turn { before: @game, play: :swim(move) })
-  @game.swims.push(Swim { before, move })
+  @turns.push(Turn { before: @game, move: :swim(move) })
+  @game.swims.push(SwimTurn { before, move })
   @say("You {describe(move)}.")
   @continue_swims(warmup)
 }
@@ -281,7 +282,7 @@ table objection(obstacle: Obstacle) -> Str {
   :splits_herd => "That would split the herd."
 }
 
-fn describe(move: Move) -> Text {
+fn describe(move: SwimOrPass) -> Text {
   if move is :pass { "pass" } else { "swim {swim_name(move)}" }
 }
 
@@ -289,7 +290,7 @@ fn describe(move: Move) -> Text {
 fn Session.continue_swims(edit self, take warmup: Warmup) {
   if warmup.turn() == :computer {
     move = warmup.computer_move(@level, edit @game.rng)
-    @game.swims.push(Swim { before: warmup, move })
+    @game.swims.push(SwimTurn { before: warmup, move })
     warmup.make(move) catch _ { panic("the computer picks among the legal moves") }
     @say("I {describe(move)}.")
   }
@@ -321,7 +322,7 @@ fn Session.link(edit self, take duel: Duel, seahorse: Int) {
     return @say_and_ask("{name(seahorse)} is {reason}.")
   }
 
-  @turns.push(Turn { before: @game, play: :link(seahorse) })
+  @turns.push(Turn { before: @game, move: :link(seahorse) })
   answer_at = duel.chain.order.size + 1
   duel.play(seahorse, edit @game.rng)
   @say("You link {name(seahorse)}.")
@@ -336,7 +337,7 @@ fn phase_of(duel: Duel) -> Phase {
 
 fn Session.undo(edit self) {
   latest = @turns.last() else return @say_and_ask("There's nothing to take back.")
-  @say("You take back {play_name(latest.play)}.")
+  @say("You take back {play_name(latest.move)}.")
   @go_back_to(@turns.size - 1)
 }
 
@@ -344,13 +345,13 @@ fn Session.retry(edit self) {
   claim is_retried(old self, self)
 
   at = @last_slip() else return @say_and_ask("You haven't given away a win.")
-  @say("Back to before {play_name(@turns[at].play)}. You can force a win from here.")
+  @say("Back to before {play_name(@turns[at].move)}. You can force a win from here.")
   @go_back_to(at)
 }
 
 fn Session.last_slip(self) -> Size? {
   claim if result is some(at) {
-    at < @turns.size and (@turns[at].play is :swim(_) or is_link_slip(@turns[at]))
+    at < @turns.size and (@turns[at].move is :swim(_) or is_link_slip(@turns[at]))
   }
 
   claim every later in (result else -1) + 1..@turns.size { not is_link_slip(@turns[later]) }
@@ -364,9 +365,9 @@ fn Session.last_slip(self) -> Size? {
 
 fn Turn.is_slip(self) -> Bool {
   proved require is_in_place(self)
-  claim if @play is :link(_) { result == is_link_slip(self) }
+  claim if @move is :link(_) { result == is_link_slip(self) }
 
-  match (@before.phase, @play) {
+  match (@before.phase, @move) {
     (:swimming(warmup), :swim(move)) => warmup.missed_win(move) is not none
     (:linking(duel), :link(link)) => gives_away_win(duel.chain, link)
     else => panic("only a legal move is kept")
@@ -379,9 +380,9 @@ fn Session.go_back_to(edit self, at: Size) {
   @look()
 }
 
-fn play_name(play: Play) -> Text {
-  match play {
-    :swim(move) => swim_name(move)
+fn play_name(move: Move) -> Text {
+  match move {
+    :swim(swim) => swim_name(swim)
     :link(seahorse) => "link {name(seahorse)}"
   }
 }

@@ -456,16 +456,16 @@ test "after any takebacks, the game goes on as if only the moves that stand had 
 fn Session.prompt(edit self) -> Text { @reply("look").lines().last() else panic("it always asks") }
 
 // The swims and passes that were told, by either side.
-fn moves_told(said: Str) -> List<Move> {
+fn moves_told(said: Str) -> List<SwimOrPass> {
   said.lines().filter_map(line => {
     rest = try (line.strip_prefix("I ") else line.strip_prefix("You "))
-    if rest == "pass." { return Move.pass }
+    if rest == "pass." { return SwimOrPass.pass }
     (seahorse, way) = swim_told(try rest.strip_prefix("swim "))
     :swim(seahorse, Direction.all[Int(way)])
   })
 }
 
-fn name_of(move: Move) -> Text {
+fn name_of(move: SwimOrPass) -> Text {
   :swim(seahorse, direction) = move else return "a pass"
   "{letter(seahorse)} {Compass.all[Int(direction)].word}"
 }
@@ -640,7 +640,7 @@ test "another try is offered just when a lesson blames a player who lost" (
 }
 
 // A swim hint's verdict, and the move that it names.
-data Hint { is_won: Bool, move: Move }
+data Hint { is_won: Bool, move: SwimOrPass }
 
 fn Session.hint_told(edit self) -> Hint {
   :swimming(warmup) = copy @game.phase else panic("it's the player's swim")

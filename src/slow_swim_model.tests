@@ -2,11 +2,11 @@
 import ./duel { Side }
 import ./meadow { Direction }
 import ./verdict { pair_count }
-import ./warmup { Move, Warmup }
+import ./warmup { SwimOrPass, Warmup }
 
 // The moves that the rules allow, found without `outcomes`.
-pub fn allowed_moves(warmup: Warmup) -> List<Move> {
-  var moves: List<Move> = [:pass]
+pub fn allowed_moves(warmup: Warmup) -> List<SwimOrPass> {
+  var moves: List<SwimOrPass> = [:pass]
   for seahorse in 0..warmup.meadow.scale.seahorses {
     for direction in [Direction.e, :se, :sw, :w, :nw, :ne] {
       var meadow = copy warmup.meadow
@@ -18,7 +18,7 @@ pub fn allowed_moves(warmup: Warmup) -> List<Move> {
   moves
 }
 
-pub fn after(warmup: Warmup, move: Move) -> Warmup {
+pub fn after(warmup: Warmup, move: SwimOrPass) -> Warmup {
   var next = warmup
   next.make(move) catch _ { panic("the move is allowed") }
   next
@@ -39,7 +39,7 @@ pub fn can_force_favor(warmup: Warmup, side: Side) -> Bool {
 }
 
 // The move gives away a win that its maker could force.
-pub fn is_slip(warmup: Warmup, move: Move) -> Bool {
+pub fn is_slip(warmup: Warmup, move: SwimOrPass) -> Bool {
   maker = warmup.turn() else panic("there's a swim left")
   can_force_favor(warmup, maker) and not can_force_favor(after(warmup, move), maker)
 }

@@ -5,7 +5,8 @@ import ./foresight { Foresight }
 import ./meadow { Direction, Meadow, Scale, has_swum, obstacle_to }
 import ./verdict { pair_count }
 
-pub type Move = swim(Int, Direction) | pass
+// A move in this part of the game.
+pub type SwimOrPass = swim(Int, Direction) | pass
 
 // Each seahorse swims only once, so that a move can't simply be undone.
 pub type AlreadySwam {}
@@ -19,7 +20,7 @@ pub type Warmup {
   claim @swimmers.all_distinct(seahorse => seahorse)
 
 // A swim or a pass that was made, with the position that it was made in.
-pub data Swim { before: Warmup, move: Move }
+pub data SwimTurn { before: Warmup, move: SwimOrPass }
 
 pub fn Warmup.new(meadow: Meadow, opener: Side) -> Warmup {
   Warmup { meadow, opener, turns_left: 2 * meadow.scale.swims_each }
@@ -40,12 +41,12 @@ pub fn Warmup.turn(self) -> Side? {
   if @turns_left % 2 == 0 { @opener } else { @opener.other() }
 }
 
-pub spec fn is_allowed(warmup: Warmup, move: Move) -> Bool {
+pub spec fn is_allowed(warmup: Warmup, move: SwimOrPass) -> Bool {
   :swim(seahorse, direction) = move else return true
   not warmup.swimmers.has(seahorse) and obstacle_to(warmup.meadow, seahorse, direction) is none
 }
 
-pub fn Warmup.make(edit self, move: Move) {
+pub fn Warmup.make(edit self, move: SwimOrPass) {
   require @turns_left > 0
   claim if fails { self == old self } else { @turns_left == old @turns_left - 1 }
   claim @opener == old @opener
@@ -67,13 +68,13 @@ pub fn Warmup.make(edit self, move: Move) {
   @turns_left -= 1
 }
 
-pub fn Warmup.computer_move(self, level: Level, edit rng: Rng) -> Move {
+pub fn Warmup.computer_move(self, level: Level, edit rng: Rng) -> SwimOrPass {
   if rng.below(100) >= level.slips_in_100 { return @best_move(edit rng) }
   (rng.choice(@outcomes()) else panic("passing is always allowed")).move
 }
 
 // Looks one reply ahead, for the move that leaves the other side the smallest share of good ones.
-pub fn Warmup.best_move(self, edit rng: Rng) -> Move {
+pub fn Warmup.best_move(self, edit rng: Rng) -> SwimOrPass {
   side = @turn() else panic("there's a swim left")
   var outcomes = @outcomes()
   rng.shuffle(edit outcomes)
@@ -82,7 +83,7 @@ pub fn Warmup.best_move(self, edit rng: Rng) -> Move {
 }
 
 // Whether the side that moves next can force a win of the whole game, and a move for it to make.
-pub type Advice = wins(Move) | loses(Move)
+pub type Advice = wins(SwimOrPass) | loses(SwimOrPass)
 
 // The move is `best_move`, unless that gives away a win that another keeps.
 // The computer doesn't look this far ahead, so that a careful player can sometimes outswim it.
@@ -92,14 +93,14 @@ pub fn Warmup.advice(self, edit rng: Rng) -> Advice {
 }
 
 // If this legal move gives away a forced win, returns the first move that would keep it.
-pub fn Warmup.missed_win(self, chosen: Move) -> Move? {
+pub fn Warmup.missed_win(self, chosen: SwimOrPass) -> SwimOrPass? {
   way = try @way_to_win(chosen)
   if way == chosen { none } else { way }
 }
 
 // A move that keeps a forced win, or none if there's no win to keep. It's the preferred move if
 // that will do, and otherwise the first: a pass, or else by letter, and clockwise from east.
-fn Warmup.way_to_win(self, preferred: Move) -> Move? {
+fn Warmup.way_to_win(self, preferred: SwimOrPass) -> SwimOrPass? {
   var foresight = Foresight(@meadow.scale), outcomes = @outcomes()
   outcomes.sort_by(outcome => outcome.move != preferred)
   for Outcome { move, warmup } in outcomes {
@@ -109,11 +110,11 @@ fn Warmup.way_to_win(self, preferred: Move) -> Move? {
   none
 }
 
-data Outcome { move: Move, warmup: Warmup }
+data Outcome { move: SwimOrPass, warmup: Warmup }
 
 // Every legal move, with what it leads to.
 fn Warmup.outcomes(self) -> List<Outcome> {
-  var moves: List<Move> = [:pass]
+  var moves: List<SwimOrPass> = [:pass]
   for seahorse in 0..@meadow.spots.size {
     for direction in Direction.all { moves.push(:swim(seahorse, direction)) }
   }
