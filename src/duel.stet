@@ -11,12 +11,15 @@ pub table Side.other(self) -> Side {
   :computer => :player
 }
 
-// How often the computer throws away a won chain, on a turn that allows it.
-pub table Level | slips_in_100: Int {
+// On a careless turn, the computer swims at random, or throws away a won chain if some link does.
+pub table Level | careless_in_100: Int {
   easy          | 40
   medium        | 15
   perfect       | 0
 }
+
+// This draws a number even at full strength, and a seed's game depends on that.
+pub fn Level.roll_careless(self, edit rng: Rng) -> Bool { rng.below(100) < @careless_in_100 }
 
 // The computer took up this pairing when the chain had `since` seahorses, and followed it until it
 // had `dropped_at`, or else to this moment. A link that wins at once doesn't drop the plan, though
@@ -198,7 +201,7 @@ pub fn Duel.play(edit self, link: Int, edit rng: Rng) {
     }
   } else if edit @plans.last() is some(plan) and plan.dropped_at is none {
     proof partner_answers(plan.pairing, @chain.reach, before, link)
-    if slip(@chain, @level, edit rng) is some(mistake) {
+    if careless_link(@chain, @level, edit rng) is some(mistake) {
       // The partner would have won and the mistake loses, so they differ.
       proof if plan.pairing.partner(link) is some(answer) {
         pairing_wins(plan.pairing, @chain.reach, @chain.order + [answer])
@@ -266,7 +269,7 @@ fn answer_afresh(edit chain: Chain, level: Level, edit rng: Rng) -> Plan? {
     return none
   }
 
-  if slip(chain, level, edit rng) is some(mistake) {
+  if careless_link(chain, level, edit rng) is some(mistake) {
     chain.add(mistake)
     return none
   }
@@ -275,12 +278,12 @@ fn answer_afresh(edit chain: Chain, level: Level, edit rng: Rng) -> Plan? {
   Plan { pairing, since: chain.order.size }
 }
 
-// Now and then, below full strength, picks a link that loses.
-fn slip(chain: Chain, level: Level, edit rng: Rng) -> Int? {
+// On a careless turn, picks a link that loses, if there is one.
+fn careless_link(chain: Chain, level: Level, edit rng: Rng) -> Int? {
   claim if level is :perfect { result is none }
   claim if result is some(link) { mover_wins(chain.reach, chain.order + [link]) }
 
-  if rng.below(100) >= level.slips_in_100 { return none }
+  if not level.roll_careless(edit rng) { return none }
   winning = winning_links(chain)
   rng.choice(chain.choices().filter(link => not winning.has(link)))
 }

@@ -94,7 +94,7 @@ fn losses_in_200_games(level: Level) -> Int {
   losses
 }
 
-test "the lower levels slip about as often as they say" {
+test "the lower levels throw away a won chain about as often as they say" {
   expect 60 <= losses_in_200_games(:easy) <= 100
   expect 15 <= losses_in_200_games(:medium) <= 45
   expect losses_in_200_games(:perfect) == 0

@@ -4,7 +4,7 @@ import ./duel { Duel, Plan, Side, is_answer_under, is_players_turn, partner_woul
 import ./meadow { Meadow }
 import ./pairing { Pairing, beats_mover, mover_wins }
 import ./picture { alternatives, name, names, swim_name }
-import ./verdict { are_winning_links, gives_away_win, judge, winning_links }
+import ./verdict { are_winning_links, gives_away_win, is_link_slip, judge, winning_links }
 import ./warmup { SwimTurn }
 
 const principle = """
@@ -60,7 +60,7 @@ fn answer_at(duel: Duel, plan: Plan, at: Int) -> Answer {
   claim (result is :partner) == (plan.pairing.partner(order[at - 1]) == order[at])
 
   // Only a mistake is called one.
-  claim (result is :strayed) == is_slip(duel.chain, at)
+  claim (result is :strayed) == has_slip_at(duel.chain, at)
 
   // The link did end the game, and the partner that's named would have won too.
   claim if result is :won_at_once(partner) {
@@ -177,14 +177,13 @@ table subject(side: Side) -> Str {
 // The link at this position gave away a forced win, which any of `winning` would have kept.
 data Slip { at: Int, side: Side, winning: List<Int> }
 
-// Its maker could force a win before it, and the other side could after it.
-spec fn is_slip(chain: Chain, at: Int) -> Bool {
-  mover_wins(chain.reach, chain.order[..at]) and mover_wins(chain.reach, chain.order[..at + 1])
+spec fn has_slip_at(chain: Chain, at: Int) -> Bool {
+  is_link_slip(chain.reach, chain.order[..at], chain.order[at])
 }
 
 spec fn is_fair_blame(duel: Duel, slip: Slip) -> Bool {
   0 <= slip.at < duel.chain.order.size
-    and is_slip(duel.chain, slip.at)
+    and has_slip_at(duel.chain, slip.at)
     and (slip.side is :player) == is_players_turn(duel.opener, slip.at)
     and are_winning_links(duel.chain.reach, duel.chain.order[..slip.at], slip.winning)
 }
@@ -192,7 +191,7 @@ spec fn is_fair_blame(duel: Duel, slip: Slip) -> Bool {
 fn slips(duel: Duel) -> List<Slip> {
   claim every slip in result { is_fair_blame(duel, slip) }
   claim every at in 0..duel.chain.order.size {
-    if is_slip(duel.chain, at) { result.any(slip => slip.at == at) }
+    if has_slip_at(duel.chain, at) { result.any(slip => slip.at == at) }
   }
 
   var found = List<Slip>()

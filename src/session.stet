@@ -5,9 +5,8 @@ import ./command { Command, parse_command, parse_consent }
 import ./duel { Duel, Level, Side, favored_side }
 import ./lesson
 import ./meadow { Meadow, Obstacle, is_reach_of }
-import ./pairing { mover_wins }
 import ./picture { alternatives, name, names, swim_name }
-import ./verdict { gives_away_win, winning_links }
+import ./verdict { gives_away_win, is_link_slip, winning_links }
 import ./warmup { AlreadySwam, SwimOrPass, SwimTurn, Warmup, is_allowed }
 
 const rules = """
@@ -125,22 +124,21 @@ spec fn is_back_at(before: Session, at: Int, after: Session) -> Bool {
     and after.turns == before.turns[..at]
 }
 
-// The player could force a win before this turn's link, and the computer could after it.
-spec fn is_link_slip(turn: Turn) -> Bool {
+// The turn's move is a link, and a slip.
+spec fn has_link_slip(turn: Turn) -> Bool {
   (:linking(duel), :link(link)) = (turn.before.phase, turn.move) else return false
-  mover_wins(duel.chain.reach, duel.chain.order)
-    and mover_wins(duel.chain.reach, duel.chain.order + [link])
+  is_link_slip(duel.chain.reach, duel.chain.order, link)
 }
 
 // No link that gave away a win is passed over, and if it goes back to a link, that one did.
 spec fn is_retried(before: Session, after: Session) -> Bool {
   at = after.turns.size
   if at == before.turns.size {
-    is_unchanged(before, after) and every turn in before.turns { not is_link_slip(turn) }
+    is_unchanged(before, after) and every turn in before.turns { not has_link_slip(turn) }
   } else {
     is_back_at(before, at, after)
-      and (before.turns[at].move is :swim(_) or is_link_slip(before.turns[at]))
-      and every later in at + 1..before.turns.size { not is_link_slip(before.turns[later]) }
+      and (before.turns[at].move is :swim(_) or has_link_slip(before.turns[at]))
+      and every later in at + 1..before.turns.size { not has_link_slip(before.turns[later]) }
   }
 }
 
@@ -351,10 +349,10 @@ fn Session.retry(edit self) {
 
 fn Session.last_slip(self) -> Size? {
   claim if result is some(at) {
-    at < @turns.size and (@turns[at].move is :swim(_) or is_link_slip(@turns[at]))
+    at < @turns.size and (@turns[at].move is :swim(_) or has_link_slip(@turns[at]))
   }
 
-  claim every later in (result else -1) + 1..@turns.size { not is_link_slip(@turns[later]) }
+  claim every later in (result else -1) + 1..@turns.size { not has_link_slip(@turns[later]) }
 
   for at in reverse 0..@turns.size {
     if @turns[at].is_slip() { return at }
@@ -365,7 +363,7 @@ fn Session.last_slip(self) -> Size? {
 
 fn Turn.is_slip(self) -> Bool {
   proved require is_in_place(self)
-  claim if @move is :link(_) { result == is_link_slip(self) }
+  claim if @move is :link(_) { result == has_link_slip(self) }
 
   match (@before.phase, @move) {
     (:swimming(warmup), :swim(move)) => warmup.missed_win(move) is not none

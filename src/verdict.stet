@@ -46,10 +46,13 @@ pub fn winning_links(chain: Chain) -> List<Int> {
 }
 
 // The mover could force a win before this link, and the other side could after it.
+pub spec fn is_link_slip(reach: Reach, order: [Int], link: Int) -> Bool {
+  mover_wins(reach, order) and mover_wins(reach, order + [link])
+}
+
 pub fn gives_away_win(chain: Chain, link: Int) -> Bool {
   proved require is_legal(chain.reach, chain.order, link)
-  claim result
-    == (mover_wins(chain.reach, chain.order) and mover_wins(chain.reach, chain.order + [link]))
+  claim result == is_link_slip(chain.reach, chain.order, link)
 
   judge(chain) is :wins(_, _) and judge(chain.extended(link)) is :wins(_, _)
 }

@@ -69,7 +69,7 @@ pub fn Warmup.make(edit self, move: SwimOrPass) {
 }
 
 pub fn Warmup.computer_move(self, level: Level, edit rng: Rng) -> SwimOrPass {
-  if rng.below(100) >= level.slips_in_100 { return @best_move(edit rng) }
+  if not level.roll_careless(edit rng) { return @best_move(edit rng) }
   (rng.choice(@outcomes()) else panic("passing is always allowed")).move
 }
 
