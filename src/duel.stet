@@ -73,7 +73,7 @@ pub spec fn starts_in_computers_favor(reach: Reach, opener: Side) -> Bool {
   mover_wins(reach, []) == (opener is :computer)
 }
 
-// Who can force a win of a chain that hasn't started.
+// Who can force a win of a chain that starts on these lines, with no more swims.
 pub fn favored_side(reach: Reach, opener: Side) -> Side {
   claim (result is :computer) == starts_in_computers_favor(reach, opener)
 

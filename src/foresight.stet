@@ -65,7 +65,12 @@ pub fn Foresight.new(scale: Scale) -> Foresight {
 
 // Whether the side that moves next can make the chain start in its favor, whatever the other does.
 // After the last swim, that side is the opener.
-pub fn Foresight.favors_mover(edit self, meadow: Meadow, resting: [Int], turns_left: Size) -> Bool {
+pub fn Foresight.mover_wins_whole_game(
+  edit self,
+  meadow: Meadow,
+  resting: [Int],
+  turns_left: Size,
+) -> Bool {
   var herd: Spots = 0, may_swim: Spots = 0
   for seahorse, spot in meadow.spots {
     herd |= bit(spot)

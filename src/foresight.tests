@@ -51,7 +51,7 @@ test "a wandering herd is whole, and can be paired up, just when the proved rule
 
 fn Foresight.expect_models_answer(edit self, warmup: Warmup) {
   mover = warmup.turn() else warmup.opener
-  expect @favors_mover(warmup.meadow, warmup.swimmers, warmup.turns_left)
+  expect @mover_wins_whole_game(warmup.meadow, warmup.swimmers, warmup.turns_left)
     == can_force_favor(warmup, mover)
 }
 
@@ -80,6 +80,6 @@ test "from the first turn on, the answer is the model's" {
   var warmup = Warmup.deal(scale, :player, edit rng)
   while warmup.turn() is not none {
     foresight.expect_models_answer(warmup)
-    warmup.make(warmup.best_move(edit rng))
+    warmup.make(warmup.shortsighted_move(edit rng))
   }
 }

@@ -281,7 +281,7 @@ test "a hint is the swim that looks best one reply ahead, unless that gives away
   for _ in 0..30 {
     for warmup in last_two_turns(scale, opener, level, edit rng) {
       hint = hint_at(warmup, level, rng)
-      usual = warmup.best_move(edit rng)
+      usual = warmup.shortsighted_move(edit rng)
       if can_force_favor(after(warmup, usual), :player) {
         expect hint == Hint { is_won: true, move: usual }
       } else if can_force_favor(warmup, :player) {

@@ -1,4 +1,12 @@
 // The turns before the chain, in which the two sides move seahorses. The opener goes first.
+//
+// There are three ways to ask who is ahead:
+// - `duel.favored_side` judges the chain as the meadow stands. It's proved, and is what's announced
+//   when the chain starts.
+// - `leader_by_pair_count` answers the same question, quickly and without a proof. It only guides
+//   the dealing and `shortsighted_move`.
+// - `Foresight.mover_wins_whole_game` counts all the swims that are left too, and is only tested.
+//   Swim hints, `retry` and the lesson rest on it.
 import random { Rng }
 import ./duel { Level, Side }
 import ./foresight { Foresight }
@@ -31,7 +39,7 @@ pub fn Warmup.new(meadow: Meadow, opener: Side) -> Warmup {
 pub fn Warmup.deal(scale: Scale, opener: Side, edit rng: Rng) -> Warmup {
   loop {
     warmup = Warmup(Meadow.scatter(scale, edit rng), opener)
-    if warmup.favored() == opener { return warmup }
+    if warmup.leader_by_pair_count() == opener { return warmup }
   }
 }
 
@@ -69,12 +77,14 @@ pub fn Warmup.make(edit self, move: SwimOrPass) {
 }
 
 pub fn Warmup.computer_move(self, level: Level, edit rng: Rng) -> SwimOrPass {
-  if not level.roll_careless(edit rng) { return @best_move(edit rng) }
+  if not level.roll_careless(edit rng) { return @shortsighted_move(edit rng) }
   (rng.choice(@outcomes()) else panic("passing is always allowed")).move
 }
 
 // Looks one reply ahead, for the move that leaves the other side the smallest share of good ones.
-pub fn Warmup.best_move(self, edit rng: Rng) -> SwimOrPass {
+// It can give away a forced win. The computer plays it anyway, so that a careful player can
+// sometimes outswim it.
+pub fn Warmup.shortsighted_move(self, edit rng: Rng) -> SwimOrPass {
   side = @turn() else panic("there's a swim left")
   var outcomes = @outcomes()
   rng.shuffle(edit outcomes)
@@ -85,10 +95,9 @@ pub fn Warmup.best_move(self, edit rng: Rng) -> SwimOrPass {
 // Whether the side that moves next can force a win of the whole game, and a move for it to make.
 pub type Advice = wins(SwimOrPass) | loses(SwimOrPass)
 
-// The move is `best_move`, unless that gives away a win that another keeps.
-// The computer doesn't look this far ahead, so that a careful player can sometimes outswim it.
+// The move is `shortsighted_move`, unless that gives away a win that another keeps.
 pub fn Warmup.advice(self, edit rng: Rng) -> Advice {
-  usual = @best_move(edit rng)
+  usual = @shortsighted_move(edit rng)
   if @way_to_win(usual) is some(way) { :wins(way) } else { :loses(usual) }
 }
 
@@ -99,20 +108,25 @@ pub fn Warmup.missed_win(self, chosen: SwimOrPass) -> SwimOrPass? {
 }
 
 // A move that keeps a forced win, or none if there's no win to keep. It's the preferred move if
-// that will do, and otherwise the first: a pass, or else by letter, and clockwise from east.
+// that will do, and otherwise the first in the order of `outcomes`.
 fn Warmup.way_to_win(self, preferred: SwimOrPass) -> SwimOrPass? {
-  var foresight = Foresight(@meadow.scale), outcomes = @outcomes()
-  outcomes.sort_by(outcome => outcome.move != preferred)
-  for Outcome { move, warmup } in outcomes {
-    if not foresight.favors_mover(warmup.meadow, warmup.swimmers, warmup.turns_left) { return move }
+  var foresight = Foresight(@meadow.scale)
+  outcomes = @outcomes()
+  if outcomes.any(outcome => outcome.move == preferred and outcome.keeps_win(edit foresight)) {
+    return preferred
   }
 
-  none
+  outcomes.first_where(outcome => outcome.keeps_win(edit foresight))?.move
 }
 
 data Outcome { move: SwimOrPass, warmup: Warmup }
 
-// Every legal move, with what it leads to.
+// The side that made the move can force a win of the game after it.
+fn Outcome.keeps_win(self, edit foresight: Foresight) -> Bool {
+  not foresight.mover_wins_whole_game(@warmup.meadow, @warmup.swimmers, @warmup.turns_left)
+}
+
+// Every legal move, with what it leads to: a pass, and then by letter, and clockwise from east.
 fn Warmup.outcomes(self) -> List<Outcome> {
   var moves: List<SwimOrPass> = [:pass]
   for seahorse in 0..@meadow.spots.size {
@@ -129,15 +143,15 @@ fn Warmup.outcomes(self) -> List<Outcome> {
 // From 0 to 1, after a move by this side.
 fn Warmup.risk_for(self, side: Side) -> F64 {
   if @turns_left == 0 {
-    return if @favored() == side { 0.0 } else { 1.0 }
+    return if @leader_by_pair_count() == side { 0.0 } else { 1.0 }
   }
 
   replies = @outcomes()
-  F64(replies.count(reply => reply.warmup.favored() != side)) / F64(replies.size)
+  F64(replies.count(reply => reply.warmup.leader_by_pair_count() != side)) / F64(replies.size)
 }
 
-// Who would win the chain if it started now. It's quicker than `judge` but isn't proved, so it only
-// guides the swims, and is never announced.
-fn Warmup.favored(self) -> Side {
+// Who would win the chain if it started now. It's much quicker than `duel.favored_side`, but isn't
+// proved, so it's never announced.
+fn Warmup.leader_by_pair_count(self) -> Side {
   if 2 * pair_count(@meadow.reach()) == @meadow.spots.size { @opener.other() } else { @opener }
 }

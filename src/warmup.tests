@@ -59,7 +59,7 @@ fn share_of_good_replies(warmup: Warmup) -> F64 {
 test "an earlier swim leaves the smallest share of good replies" (opener: Side, seed: u32) {
   var rng = random.new(seed)
   var warmup = Warmup.deal(:small, opener, edit rng)
-  for _ in 0..rng.below(3) { warmup.make(warmup.best_move(edit rng)) }
+  for _ in 0..rng.below(3) { warmup.make(warmup.shortsighted_move(edit rng)) }
   chosen = share_of_good_replies(after(warmup, warmup.computer_move(:perfect, edit rng)))
   expect allowed_moves(warmup).all(move => chosen <= share_of_good_replies(after(warmup, move)))
 }
