@@ -87,8 +87,7 @@ pub type Duel {
   pub readonly level: Level,
   pub readonly plans: List<Plan>,  // Every one that the computer has taken up, oldest first.
 }
-  claim is_players_turn(@opener, @chain.order.size)
-    or every link in 0..@chain.reach.count { not is_legal(@chain.reach, @chain.order, link) }
+  claim is_players_turn(@opener, @chain.order.size) or is_stuck(@chain.reach, @chain.order)
   claim every plan in @plans {
     is_players_turn(@opener, plan.since) and was_followed(plan, @level, @chain.reach, @chain.order)
   }
@@ -140,8 +139,7 @@ pub fn Duel.side_at(self, position: Int) -> Side {
 
 pub fn Duel.winner(self) -> Side? {
   // The game ends just when the chain can't be extended, and whoever's turn it is then loses.
-  claim (result is none)
-    == any link in 0..@chain.reach.count { is_legal(@chain.reach, @chain.order, link) }
+  claim (result is not none) == is_stuck(@chain.reach, @chain.order)
   claim if result is some(side) {
     (side is :computer) == is_players_turn(@opener, @chain.order.size)
   }
@@ -246,9 +244,7 @@ pub proof fn partner_would_win(duel: Duel, plan: Plan, at: Int) {
 fn answer_afresh(edit chain: Chain, level: Level, edit rng: Rng) -> Plan? {
   claim chain.reach == old chain.reach and (old chain.order).is_prefix_of(chain.order)
   claim chain.order.size == old chain.order.size + 1
-    or (result is none
-      and chain.order == old chain.order
-      and every link in 0..chain.reach.count { not is_legal(chain.reach, chain.order, link) })
+    or (result is none and chain.order == old chain.order and is_stuck(chain.reach, chain.order))
   claim if result is some(plan) {
     plan.since == chain.order.size
       and plan.dropped_at is none

@@ -1,6 +1,6 @@
 // One game as a conversation: a line comes in, and lines to print go out. It uses no ports.
 import random { Rng }
-import ./chain { is_legal }
+import ./chain { is_legal, is_stuck }
 import ./command { Command, parse_command, parse_consent }
 import ./duel { Duel, Level, Side, favored_side }
 import ./lesson
@@ -63,8 +63,10 @@ pub type Session {
 spec fn is_consistent(game: Game, level: Level) -> Bool {
   match game.phase {
     :swimming(warmup) => warmup.meadow == game.meadow and warmup.turn() == :player
-    :linking(duel) => is_played_in(duel, game.meadow, level) and not is_over(duel)
-    :offering_lesson(duel) => is_played_in(duel, game.meadow, level) and is_over(duel)
+    :linking(duel) =>
+      is_played_in(duel, game.meadow, level) and not is_stuck(duel.chain.reach, duel.chain.order)
+    :offering_lesson(duel) =>
+      is_played_in(duel, game.meadow, level) and is_stuck(duel.chain.reach, duel.chain.order)
     :offering_retry(duel) => is_played_in(duel, game.meadow, level) and duel.winner() == :computer
     :finished => true
   }
@@ -72,10 +74,6 @@ spec fn is_consistent(game: Game, level: Level) -> Bool {
 
 spec fn is_played_in(duel: Duel, meadow: Meadow, level: Level) -> Bool {
   is_reach_of(meadow, duel.chain.reach) and duel.level == level
-}
-
-spec fn is_over(duel: Duel) -> Bool {
-  every link in 0..duel.chain.reach.count { not is_legal(duel.chain.reach, duel.chain.order, link) }
 }
 
 // The chain so far, once it has started.
