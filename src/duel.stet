@@ -2,7 +2,7 @@
 import random { Rng }
 import ./chain { Chain, Reach, is_legal, is_stuck, wins_at_once }
 import ./pairing { Pairing, beats_mover, mover_wins, pairing_wins, partner_answers }
-import ./verdict { judge, winning_links }
+import ./verdict { Verdict, judge, winning_links }
 
 pub type Side = player | computer
 
@@ -21,49 +21,53 @@ pub table Level | careless_in_100: Int {
 // This draws a number even at full strength, and a seed's game depends on that.
 pub fn Level.roll_careless(self, edit rng: Rng) -> Bool { rng.below(100) < @careless_in_100 }
 
-// The computer took up this pairing when the chain had `since` seahorses, and followed it until it
-// had `dropped_at`, or else to this moment. A link that wins at once doesn't drop the plan, though
-// at full strength it needn't be the partner.
-pub data Plan { pairing: Pairing, since: Size, dropped_at: Size? = none }
+// The computer took up this pairing when the chain had `since` seahorses, and answered each link
+// with its partner until its departure, or else to this moment.
+pub data Plan { pairing: Pairing, since: Size, departure: Departure? = none }
 
-// The computer is at full strength, and the chain can't be extended.
-spec fn is_finished_off(level: Level, reach: Reach, order: [Int]) -> Bool {
-  level is :perfect and is_stuck(reach, order)
-}
+// The computer's link at this position in the chain wasn't the partner.
+pub data Departure { at: Size, reason: Reason }
 
-// Each of the computer's links in the plan's stretch is the partner of the link before it, but for
-// one that ends the game at full strength.
-spec fn was_followed(plan: Plan, level: Level, reach: Reach, order: [Int]) -> Bool {
-  until = plan.dropped_at else order.size
+pub type Reason =
+  | strayed      // On a careless turn, it gave the win away.
+  | won_at_once  // At full strength, it saw a link that ended the game.
+
+// Takes up a pairing as the chain stands, with the player to link.
+fn Plan.new(pairing: Pairing, chain: Chain) -> Plan { Plan { pairing, since: chain.order.size } }
+
+pub fn Plan.has_strayed(self) -> Bool { @departure?.reason == :strayed }
+
+// Each of the computer's links in the plan's stretch is the partner of the link before it.
+spec fn was_followed(plan: Plan, order: [Int]) -> Bool {
+  until = plan.departure?.at else order.size
   plan.since <= until <= order.size and every at in plan.since + 1..until {
-    if (at - plan.since) % 2 == 1 {
-      plan.pairing.partner(order[at - 1]) == order[at]
-        or (at == order.size - 1 and is_finished_off(level, reach, order))
-    }
+    if (at - plan.since) % 2 == 1 { plan.pairing.partner(order[at - 1]) == order[at] }
   }
 }
 
-// The plan's pairing was a winning one when it was taken up, and was only left on the computer's
-// turn, for another link than the partner, after which the player could force a win.
-spec fn was_sound(plan: Plan, reach: Reach, order: [Int]) -> Bool {
+// The plan's pairing was a winning one when it was taken up. It was only left on the computer's
+// turn, for another link than the partner, and for the reason that's recorded.
+spec fn was_sound(plan: Plan, level: Level, reach: Reach, order: [Int]) -> Bool {
   plan.since <= order.size
     and beats_mover(plan.pairing, reach, order[..plan.since])
-    and if plan.dropped_at is some(at) {
+    and if plan.departure is some(Departure { at, reason }) {
       plan.since < at < order.size
         and (at - plan.since) % 2 == 1
         and plan.pairing.partner(order[at - 1]) != order[at]
-        and mover_wins(reach, order[..at + 1])
+        and match reason {
+          :strayed => level is not :perfect and mover_wins(reach, order[..at + 1])
+          :won_at_once => level is :perfect and at == order.size - 1 and is_stuck(reach, order)
+        }
     }
 }
 
-// The computer held this plan when the chain had this many seahorses.
+// The computer had taken up this plan when the chain had this many seahorses, and hadn't strayed.
 spec fn was_held(plan: Plan, size: Int) -> Bool {
-  plan.since <= size and if plan.dropped_at is some(at) { size < at }
+  plan.since <= size and if plan.departure is some(Departure { at, reason: :strayed }) { size < at }
 }
 
-spec fn is_live(plans: [Plan]) -> Bool {
-  plans.last() is some(latest) and latest.dropped_at is none
-}
+// The computer still has the win that its latest plan gave it.
+spec fn is_live(plans: [Plan]) -> Bool { plans.last() is some(latest) and not latest.has_strayed() }
 
 pub spec fn is_players_turn(opener: Side, size: Int) -> Bool {
   (size % 2 == 0) == (opener is :player)
@@ -89,17 +93,17 @@ pub type Duel {
 }
   claim is_players_turn(@opener, @chain.order.size) or is_stuck(@chain.reach, @chain.order)
   claim every plan in @plans {
-    is_players_turn(@opener, plan.since) and was_followed(plan, @level, @chain.reach, @chain.order)
+    is_players_turn(@opener, plan.since) and was_followed(plan, @chain.order)
   }
-  claim every plan in @plans { was_sound(plan, @chain.reach, @chain.order) }
-  // Each was dropped before the next was taken up.
+  claim every plan in @plans { was_sound(plan, @level, @chain.reach, @chain.order) }
+  // The computer strayed from each before it took up the next.
   claim every next in 1..@plans.size {
-    @plans[next - 1].dropped_at is some(at) and at < @plans[next].since
+    @plans[next - 1].departure is some(Departure { at, reason: :strayed })
+      and at < @plans[next].since
   }
-  claim if @plans.last() is some(plan) and plan.dropped_at is none {
-    is_players_turn(@opener, @chain.order.size)
-      and (beats_mover(plan.pairing, @chain.reach, @chain.order)
-        or is_finished_off(@level, @chain.reach, @chain.order))
+  claim if is_live(@plans) { is_players_turn(@opener, @chain.order.size) }
+  claim if @plans.last() is some(plan) and plan.departure is none {
+    beats_mover(plan.pairing, @chain.reach, @chain.order)
   }
   claim if @level is :perfect and starts_in_computers_favor(@chain.reach, @opener) {
     is_live(@plans)
@@ -122,9 +126,9 @@ pub fn Duel.start(reach: Reach, opener: Side, level: Level, edit rng: Rng) -> Du
   claim result.chain.order.size <= if opener is :player { 0 } else { 1 }
 
   var chain = Chain(reach)
-  plan: Plan? = match opener {
+  plan = match opener {
     :computer => answer_afresh(edit chain, level, edit rng)
-    :player => if judge(chain) is :loses(pairing) { Plan { pairing, since: 0 } } else { none }
+    :player => if judge(chain) is :loses(pairing) { Plan(pairing, chain) } else { none }
   }
 
   Duel { chain, opener, level, plans: if plan is some(first) { [first] } else { [] } }
@@ -155,6 +159,15 @@ pub fn Duel.winner(self) -> Side? {
   if @chain.choices().is_empty() { @side_at(@chain.order.size).other() } else { none }
 }
 
+// If any link would win at once, the chain has grown by the first of them.
+spec fn takes_win_at_once(reach: Reach, before: [Int], after: [Int]) -> Bool {
+  every last in 0..reach.count {
+    if wins_at_once(reach, before, last) {
+      after.size == before.size + 1 and is_stuck(reach, after) and after[before.size] <= last
+    }
+  }
+}
+
 // Adds the player's link, and the computer's answer if it has one.
 pub fn Duel.play(edit self, link: Int, edit rng: Rng) {
   proved require is_legal(@chain.reach, @chain.order, link)
@@ -167,52 +180,129 @@ pub fn Duel.play(edit self, link: Int, edit rng: Rng) {
     is_live(@plans)
   }
 
-  claim if @level is :perfect and is_live(old @plans) { @plans == old @plans }
+  claim if @level is :perfect and is_live(old @plans) {
+    is_live(@plans) and @plans.size == old @plans.size
+  }
 
   // At full strength, if any link wins at once, it answers with the first that does.
-  claim every last in 0..@chain.reach.count {
-    if @level is :perfect and wins_at_once(@chain.reach, old @chain.order + [link], last) {
-      @chain.order.size == old @chain.order.size + 2
-        and is_stuck(@chain.reach, @chain.order)
-        and @chain.order[@chain.order.size - 1] <= last
-    }
+  claim if @level is :perfect {
+    takes_win_at_once(@chain.reach, old @chain.order + [link], @chain.order)
   }
 
   // No plan is forgotten or rewritten, and a new one dates from now.
   claim @plans.size >= old @plans.size
   claim every at, plan in @plans {
     match (old @plans).get(at) {
-      some(earlier) => plan.since == earlier.since and plan.pairing == earlier.pairing
+      some(earlier) => plan.since == earlier.since
+        and plan.pairing == earlier.pairing
+        and (earlier.departure is none or plan.departure == earlier.departure)
       none => plan.since == @chain.order.size
     }
   }
 
   spec before = @chain.order
   @chain.add(link)
-  if @level is :perfect and @chain.finishing_link() is some(last) {
-    @chain.add(last)
-
-    // A plan that it holds ends here. Without one, the lesson needs a pairing for this link.
-    if @plans.is_empty() {
-      :loses(pairing) = judge(@chain) else panic("the player has no link")
-      @plans.push(Plan { pairing, since: @chain.order.size })
-    }
-  } else if edit @plans.last() is some(plan) and plan.dropped_at is none {
+  if edit @plans.last() is some(plan) and plan.departure is none {
     proof partner_answers(plan.pairing, @chain.reach, before, link)
-    if careless_link(@chain, @level, edit rng) is some(mistake) {
-      // The partner would have won and the mistake loses, so they differ.
-      proof if plan.pairing.partner(link) is some(answer) {
-        pairing_wins(plan.pairing, @chain.reach, @chain.order + [answer])
-      }
+    partner = plan.pairing.partner(link) else panic("a winning pairing answers every link")
 
-      plan.dropped_at = @chain.order.size
-      @chain.add(mistake)
-    } else {
-      @chain.add(plan.pairing.partner(link) else panic("a winning pairing answers every link"))
-    }
+    // The partner would win and a careless link loses, so they differ.
+    proof pairing_wins(plan.pairing, @chain.reach, @chain.order + [partner])
+    plan.departure = answer_by_plan(edit @chain, partner, @level, edit rng)
   } else if answer_afresh(edit @chain, @level, edit rng) is some(new_plan) {
     @plans.push(new_plan)
   }
+}
+
+// Makes the computer's link while it has a plan. Returns its departure if that isn't the partner.
+fn answer_by_plan(edit chain: Chain, partner: Int, level: Level, edit rng: Rng) -> Departure? {
+  proved require is_legal(chain.reach, chain.order, partner)
+
+  at = chain.order.size
+  if link_to_win_at_once(chain, level) is some(last) and last != partner {
+    chain.add(last)
+    Departure { at, reason: :won_at_once }
+  } else if careless_link(chain, level, edit rng) is some(mistake) {
+    chain.add(mistake)
+    Departure { at, reason: :strayed }
+  } else {
+    chain.add(partner)
+    none
+  }
+}
+
+// Makes the computer's link when it has no plan, unless it's stuck. Returns the plan to follow if
+// that link wins.
+fn answer_afresh(edit chain: Chain, level: Level, edit rng: Rng) -> Plan? {
+  claim chain.reach == old chain.reach and (old chain.order).is_prefix_of(chain.order)
+  claim chain.order.size == old chain.order.size + 1
+    or (result is none and chain.order == old chain.order and is_stuck(chain.reach, chain.order))
+  claim if result is some(plan) {
+    plan.since == chain.order.size
+      and plan.departure is none
+      and beats_mover(plan.pairing, chain.reach, chain.order)
+  }
+
+  claim if level is :perfect and mover_wins(chain.reach, old chain.order) { result is not none }
+  claim if result is none and chain.order != old chain.order {
+    mover_wins(chain.reach, chain.order)
+  }
+
+  claim if level is :perfect and old chain.order.size > 0 {
+    takes_win_at_once(chain.reach, old chain.order, chain.order)
+  }
+
+  :wins(link, pairing) = judge_at_level(chain, level) else {
+    if trickiest_link(chain, edit rng) is some(best_hope) {
+      chain.add(best_hope)
+      proof pigeonhole_in_range(chain.order, seahorse => seahorse, 0, chain.reach.count)
+    }
+
+    return none
+  }
+
+  if careless_link(chain, level, edit rng) is some(mistake) {
+    chain.add(mistake)
+    return none
+  }
+
+  chain.add(link)
+  Plan(pairing, chain)
+}
+
+// The same as `judge`, except that at full strength it names a link that wins at once if it can.
+fn judge_at_level(chain: Chain, level: Level) -> Verdict {
+  last = link_to_win_at_once(chain, level) else return judge(chain)
+  :loses(pairing) = judge(chain.extended(last)) else panic("the player has no link")
+  :wins(last, pairing)
+}
+
+// Only at full strength does the computer look for such a link. It needn't when it opens the chain,
+// since everyone in a herd has a neighbor.
+fn link_to_win_at_once(chain: Chain, level: Level) -> Int? {
+  if level is :perfect and not chain.order.is_empty() { chain.finishing_link() } else { none }
+}
+
+// On a careless turn, picks a link that loses, if there is one.
+fn careless_link(chain: Chain, level: Level, edit rng: Rng) -> Int? {
+  claim if level is :perfect { result is none }
+  claim if result is some(link) { mover_wins(chain.reach, chain.order + [link]) }
+
+  if not level.roll_careless(edit rng) { return none }
+  winning = winning_links(chain)
+  rng.choice(chain.choices().filter(link => not winning.has(link)))
+}
+
+// In a lost chain, picks the link after which the player is likeliest to go wrong.
+fn trickiest_link(chain: Chain, edit rng: Rng) -> Int? {
+  claim (result is none) == chain.choices().is_empty()
+
+  var links = chain.choices()
+  rng.shuffle(edit links)
+  links.min_by(link => {
+    longer = chain.extended(link)
+    F64(winning_links(longer).size) / F64(longer.choices().size)
+  })
 }
 
 // The link at this position is one that the computer made while it held this plan.
@@ -238,60 +328,4 @@ pub proof fn partner_would_win(duel: Duel, plan: Plan, at: Int) {
   if plan.pairing.partner(order[at - 1]) is some(partner) {
     pairing_wins(plan.pairing, reach, order[..at] + [partner])
   }
-}
-
-// Makes the computer's link, unless it's stuck. Returns the plan to follow if that link wins.
-fn answer_afresh(edit chain: Chain, level: Level, edit rng: Rng) -> Plan? {
-  claim chain.reach == old chain.reach and (old chain.order).is_prefix_of(chain.order)
-  claim chain.order.size == old chain.order.size + 1
-    or (result is none and chain.order == old chain.order and is_stuck(chain.reach, chain.order))
-  claim if result is some(plan) {
-    plan.since == chain.order.size
-      and plan.dropped_at is none
-      and beats_mover(plan.pairing, chain.reach, chain.order)
-  }
-
-  claim if level is :perfect and mover_wins(chain.reach, old chain.order) { result is not none }
-  claim if result is none and chain.order != old chain.order {
-    mover_wins(chain.reach, chain.order)
-  }
-
-  :wins(link, pairing) = judge(chain) else {
-    if trickiest_link(chain, edit rng) is some(best_hope) {
-      chain.add(best_hope)
-      proof pigeonhole_in_range(chain.order, seahorse => seahorse, 0, chain.reach.count)
-    }
-
-    return none
-  }
-
-  if careless_link(chain, level, edit rng) is some(mistake) {
-    chain.add(mistake)
-    return none
-  }
-
-  chain.add(link)
-  Plan { pairing, since: chain.order.size }
-}
-
-// On a careless turn, picks a link that loses, if there is one.
-fn careless_link(chain: Chain, level: Level, edit rng: Rng) -> Int? {
-  claim if level is :perfect { result is none }
-  claim if result is some(link) { mover_wins(chain.reach, chain.order + [link]) }
-
-  if not level.roll_careless(edit rng) { return none }
-  winning = winning_links(chain)
-  rng.choice(chain.choices().filter(link => not winning.has(link)))
-}
-
-// In a lost chain, picks the link after which the player is likeliest to go wrong.
-fn trickiest_link(chain: Chain, edit rng: Rng) -> Int? {
-  claim (result is none) == chain.choices().is_empty()
-
-  var links = chain.choices()
-  rng.shuffle(edit links)
-  links.min_by(link => {
-    longer = chain.extended(link)
-    F64(winning_links(longer).size) / F64(longer.choices().size)
-  })
 }

@@ -56,6 +56,11 @@ fn expect_wins_taken_at_once(duel: Duel, edit rng: Rng) {
     answer = next.chain.order.get(order.size + 1) else continue
     if links_that_win_at_once(reach, order + [link]).first() is some(last) {
       expect answer == last and next.winner() == :computer
+      if duel.plans.last() is some(plan) and plan.pairing.partner(link) != last {
+        expect next.plans[0].departure == Departure { at: order.size + 1, reason: :won_at_once }
+      } else {
+        expect next.plans[0].departure is none
+      }
     } else if duel.plans.last() is some(plan) {
       expect plan.pairing.partner(link) == answer
     } else if links_that_win(reach, order + [link]).first() is some(first) {
@@ -84,7 +89,7 @@ fn losses_in_200_games(level: Level) -> Int {
     var duel = Duel.start(reach, :player, level, edit rng)
     duel.play(0, edit rng)
     if duel.winner() is none {
-      expect duel.plans.map(plan => plan.dropped_at) == [some(1)]
+      expect duel.plans.map(plan => plan.departure) == [some(Departure { at: 1, reason: :strayed })]
       duel.play(3, edit rng)
     }
 

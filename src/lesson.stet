@@ -37,7 +37,7 @@ fn computers_pairing(meadow: Meadow, duel: Duel, plan: Plan) -> Text {
 
   var lines: List<Text> = [heading, exhibit(meadow, start, plan.pairing)]
   order = duel.chain.order
-  for at in plan.since + 1..=(plan.dropped_at else order.size - 1) by 2 {
+  for at in plan.since + 1..=(plan.departure?.at else order.size - 1) by 2 {
     (link, answer) = (name(order[at - 1]), name(order[at]))
     lines.push(match answer_at(duel, plan, at) {
       :partner => "You linked {link}, so I linked its partner {answer}."
@@ -47,7 +47,7 @@ fn computers_pairing(meadow: Meadow, duel: Duel, plan: Plan) -> Text {
     })
   }
 
-  if plan.dropped_at is none { lines.push("That left you nobody within reach.") }
+  if not plan.has_strayed() { lines.push("That left you nobody within reach.") }
   lines.join("\n")
 }
 
@@ -71,10 +71,15 @@ fn answer_at(duel: Duel, plan: Plan, at: Int) -> Answer {
   }
 
   proof partner_would_win(duel, plan, at)
-  partner = plan.pairing.partner(duel.chain.order[at - 1])
-    else panic("a winning pairing answers every link")
-  if partner == duel.chain.order[at] { return :partner }
-  if plan.dropped_at == at { :strayed } else { :won_at_once(partner) }
+  departure = plan.departure else return :partner
+  if departure.at != at { return :partner }
+  match departure.reason {
+    :strayed => :strayed
+    :won_at_once => :won_at_once(
+      plan.pairing.partner(duel.chain.order[at - 1])
+        else panic("a winning pairing answers every link")
+    )
+  }
 }
 
 // The computer never had a plan, so this shows the first pairing that would have beaten it.

@@ -88,7 +88,7 @@ test "after any game, the pairs shown are a maximum matching, and the slips are 
       parts[at].lines().first_where(line => line.starts_with("Pairs:")) else panic("it lists them")
     expect pairs.count("#")
       == most_pairs(reach.lines.filter(((a, b)) => not used.has(a) and not used.has(b)))
-    expect parts[at].contains("I strayed") == (plan.dropped_at is not none)
+    expect parts[at].contains("I strayed") == plan.has_strayed()
     for line in parts[at].lines() {
       [_, _, link, "so", _, _, _, _, answer] = line.words().list() else continue
       expect pairs.contains("{link[..1]}#{answer[..1]}")
