@@ -1,6 +1,6 @@
 // What the player can type. In play, single letters name seahorses, so other commands are words.
+import ./letters { seahorse_named }
 import ./meadow { Direction }
-import ./picture { seahorse_named }
 
 pub type Command =
   | link(Int)

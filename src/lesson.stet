@@ -1,9 +1,10 @@
 // What the computer explains after a game.
 import ./chain { Chain, is_legal, wins_at_once }
 import ./duel { Duel, Plan, Side, is_answer_under, is_players_turn, partner_would_win }
+import ./letters { alternatives, name, names }
 import ./meadow { Meadow }
 import ./pairing { Pairing, beats_mover, mover_wins }
-import ./picture { alternatives, name, names, swim_name }
+import ./picture { swim_name }
 import ./verdict { are_winning_links, gives_away_win, is_link_slip, judge, winning_links }
 import ./warmup { SwimTurn }
 

@@ -1,9 +1,9 @@
 import random
 import ./duel { Level, Side }
 import ./meadow { Scale }
-import ./slow_chain_model { can_force_win, legal_links, links_that_win }
 import ./reader { letter, line_after, lines_seen, number, picture_in, seahorses_in }
 import ./samples { forked_meadow }
+import ./slow_chain_model { can_force_win, legal_links, links_that_win }
 import ./warmup { Warmup }
 
 fn lesson_after(links: [Int], level: Level = :perfect) -> Text {

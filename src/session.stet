@@ -4,8 +4,9 @@ import ./chain { is_legal, is_stuck }
 import ./command { Command, parse_command, parse_consent }
 import ./duel { Duel, Level, Side, favored_side }
 import ./lesson
+import ./letters { alternatives, name, names }
 import ./meadow { Meadow, Obstacle, is_reach_of }
-import ./picture { alternatives, name, names, swim_name }
+import ./picture { swim_name }
 import ./verdict { gives_away_win, is_link_slip, winning_links }
 import ./warmup { AlreadySwam, SwimOrPass, SwimTurn, Warmup, is_allowed }
 

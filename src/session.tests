@@ -1,8 +1,8 @@
 import random
 import ./meadow { Direction, Scale, Spot }
-import ./slow_chain_model { can_force_win, legal_links, links_that_win }
 import ./reader { letter, line_after, lines_seen, number, picture_in, seahorses_in }
 import ./samples { forked_meadow }
+import ./slow_chain_model { can_force_win, legal_links, links_that_win }
 import ./slow_swim_model { after, allowed_moves, can_force_favor, is_slip }
 
 fn player_first(level: Level = :perfect) -> Session {

@@ -1,5 +1,5 @@
-import ./slow_chain_model { can_force_win }
 import ./samples { forked_meadow }
+import ./slow_chain_model { can_force_win }
 import ./slow_swim_model { after, allowed_moves }
 
 test "the sides take turns, beginning with the opener" {
