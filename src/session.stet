@@ -3,6 +3,7 @@ import random { Rng }
 import ./chain { is_legal, is_stuck }
 import ./command { Command, parse_command, parse_consent }
 import ./duel { Duel, Level, Side, favored_side }
+import ./game { Game, Move, Phase, phase_of }
 import ./lesson
 import ./letters { alternatives, name, names }
 import ./meadow { Meadow, Obstacle, is_reach_of }
@@ -28,24 +29,6 @@ const commands = """
   A seahorse swims only once, and may not split the herd. Whoever swims first
   also opens the chain, with any seahorse.
   """
-
-type Phase =
-  | swimming(Warmup)
-  | linking(Duel)
-  | offering_lesson(Duel)
-  | offering_retry(Duel)
-  | finished
-
-// All that a move changes, including the computer's luck.
-data Game {
-  meadow: Meadow,
-  rng: Rng,
-  phase: Phase,
-  swims: List<SwimTurn> = [],  // Both sides', oldest first.
-}
-
-// Hints, takebacks and refused lines aren't moves.
-type Move = swim(SwimOrPass) | link(Int)
 
 // A move of the player's, with the game as it was when they were asked for it.
 data Turn { before: Game, move: Move }
@@ -155,9 +138,9 @@ spec fn is_one_round_later(before: Warmup, after: Phase) -> Bool {
 pub fn Session.start(warmup: Warmup, level: Level, rng: Rng) -> Session {
   claim result.level == level
 
-  var session = Session { level, game: Game { meadow: warmup.meadow, rng, phase: :finished } }
+  var session = Session { level, game: Game.after_swims(warmup, [], level, rng) }
   session.say("{rules}\nType help for the commands.")
-  session.continue_swims(warmup)
+  session.report_swims()
   session
 }
 
@@ -268,9 +251,9 @@ fn Session.swim(edit self, before: Warmup, move: SwimOrPass) {
   }
 
   @turns.push(Turn { before: @game, move: :swim(move) })
-  @game.swims.push(SwimTurn { before, move })
+  @game = Game.after_swims(warmup, @game.swims + [SwimTurn { before, move }], @level, @game.rng)
   @say("You {describe(move)}.")
-  @continue_swims(warmup)
+  @report_swims()
 }
 
 table objection(obstacle: Obstacle) -> Str {
@@ -283,31 +266,21 @@ fn describe(move: SwimOrPass) -> Text {
   if move is :pass { "pass" } else { "swim {swim_name(move)}" }
 }
 
-// Takes the computer's swim if it's due, and starts the chain after the last one.
-fn Session.continue_swims(edit self, take warmup: Warmup) {
-  if warmup.turn() == :computer {
-    move = warmup.computer_move(@level, edit @game.rng)
-    @game.swims.push(SwimTurn { before: warmup, move })
-    warmup.make(move) catch _ { panic("the computer picks among the legal moves") }
-    @say("I {describe(move)}.")
+// Tells the computer's swim, if it has just made one, and the start of the chain, if that's come.
+fn Session.report_swims(edit self) {
+  if @game.swims.last() is some(latest) and latest.before.turn() == :computer {
+    @say("I {describe(latest.move)}.")
   }
 
-  if warmup.turn() is none { return @start_chain(warmup.meadow, warmup.opener) }
-  @game.meadow = warmup.meadow
-  @game.phase = :swimming(warmup)
-  @look()
-}
+  if copy @game.phase is :linking(duel) | :offering_lesson(duel) {
+    @say(match favored_side(duel.chain.reach, duel.opener) {
+      :player => "The swims are over. The chain starts in your favor, if you can keep it so."
+      :computer => "The swims are over. The chain starts in my favor."
+    })
 
-fn Session.start_chain(edit self, meadow: Meadow, opener: Side) {
-  @say(match favored_side(meadow.reach(), opener) {
-    :player => "The swims are over. The chain starts in your favor, if you can keep it so."
-    :computer => "The swims are over. The chain starts in my favor."
-  })
+    if duel.chain.order.first() is some(first) { @say("I open with {name(first)}.") }
+  }
 
-  duel = Duel.start(meadow.reach(), opener, @level, edit @game.rng)
-  if duel.chain.order.first() is some(first) { @say("I open with {name(first)}.") }
-  @game.meadow = meadow
-  @game.phase = phase_of(duel)
   @look()
 }
 
@@ -326,10 +299,6 @@ fn Session.link(edit self, take duel: Duel, seahorse: Int) {
   if duel.chain.order.get(answer_at) is some(answer) { @say("I link {name(answer)}.") }
   @game.phase = phase_of(duel)
   @look()
-}
-
-fn phase_of(duel: Duel) -> Phase {
-  if duel.winner() is none { :linking(duel) } else { :offering_lesson(duel) }
 }
 
 fn Session.undo(edit self) {

@@ -5,8 +5,8 @@ import ./samples { forked_meadow }
 import ./slow_chain_model { can_force_win, legal_links, links_that_win }
 import ./slow_swim_model { after, allowed_moves, can_force_favor, is_slip }
 
-fn player_first(level: Level = :perfect) -> Session {
-  var session = Session.start(Warmup(forked_meadow(), :player), level, random.new(1))
+fn player_first() -> Session {
+  var session = Session.start(Warmup(forked_meadow(), :player), :perfect, random.new(1))
   _ = session.take_output()
   session
 }
@@ -16,11 +16,17 @@ fn Session.reply(edit self, line: Str) -> Text {
   @take_output().join("\n")
 }
 
+// Both sides pass every time, so the chain is to start in the meadow as it is.
+fn without_swims(meadow: Meadow, opener: Side) -> Warmup {
+  var warmup = Warmup(meadow, opener)
+  while warmup.turn() is not none { warmup = after(warmup, :pass) }
+  warmup
+}
+
 // The player opens the chain in the sample meadow, with no swims. Opening with H loses at once at
 // full strength, and three rounds later at medium.
 fn forked_chain(level: Level = :perfect) -> Session {
-  var session = player_first(level)
-  session.start_chain(forked_meadow(), :player)
+  var session = Session.start(without_swims(forked_meadow(), :player), level, random.new(1))
   _ = session.take_output()
   session
 }
@@ -250,11 +256,7 @@ test "the computer swims at its level, and a hint suggests the advised swim at a
 }
 
 fn hint_at(warmup: Warmup, level: Level, rng: Rng) -> Hint {
-  var session = Session {
-    level,
-    game: Game { meadow: warmup.meadow, rng, phase: :swimming(warmup) },
-  }
-
+  var session = Session { level, game: Game.after_swims(warmup, [], level, rng) }
   session.hint_told()
 }
 
@@ -323,8 +325,7 @@ test "every prompt, hint, refusal and result of a chain is the model's" (
   var rng = random.new(seed), order = List<Int>()
   meadow = Meadow.scatter(scale, edit rng)
   reach = meadow.reach()
-  var session = Session { level, game: Game { meadow, rng, phase: :finished } }
-  session.start_chain(meadow, opener)
+  var session = Session.start(without_swims(meadow, opener), level, rng)
   var said = session.take_output().join("\n")
   loop {
     if (line_after(said, "I open with ") else line_after(said, "I link ")) is some(answer) {
