@@ -4,9 +4,10 @@ import ./duel { Duel, Plan, Side, is_answer_under, is_players_turn, partner_woul
 import ./letters { alternatives, name, names }
 import ./meadow { Meadow }
 import ./pairing { Pairing, beats_mover, mover_wins }
-import ./picture { swim_name }
+import ./picture
 import ./verdict { are_winning_links, gives_away_win, is_link_slip, judge, winning_links }
 import ./warmup { SwimTurn }
+import ./wording { move_name, subject }
 
 const principle = """
   The trick is a maximum matching: as many separate pairs as the lines allow.
@@ -160,8 +161,8 @@ fn swim_slips_told(swims: [SwimTurn]) -> List<Text> {
     way = before.missed_win(move) else continue
     side = before.turn() else panic("it was someone's swim")
     lines.push(
-      "{subject(side)} slipped at swim {at + 1}, with {swim_name(move)}."
-        + " One way to win was {swim_name(way)}."
+      "{subject(side)} slipped at swim {at + 1}, with {move_name(:swim(move))}."
+        + " One way to win was {move_name(:swim(way))}."
     )
   }
 
@@ -173,11 +174,6 @@ fn link_slips_told(duel: Duel) -> List<Text> {
     "{subject(slip.side)} slipped at link {slip.at + 1}, with {name(duel.chain.order[slip.at])}."
       + " The way to win was {alternatives(slip.winning)}."
   })
-}
-
-table subject(side: Side) -> Str {
-  :player   => "You"
-  :computer => "I"
 }
 
 // The link at this position gave away a forced win, which any of `winning` would have kept.

@@ -2,14 +2,6 @@
 import ./chain { Chain }
 import ./letters { name }
 import ./meadow { Meadow, Spot }
-import ./warmup { SwimOrPass }
-
-pub fn swim_name(move: SwimOrPass) -> Text {
-  match move {
-    :swim(seahorse, direction) => "{name(seahorse)} {direction.in_full}"
-    :pass => "a pass"
-  }
-}
 
 table Stroke | level: u8 | falling: u8 | rising: u8 {
   reach      | '-'       | '\\'        | '/'

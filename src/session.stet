@@ -5,30 +5,12 @@ import ./command { Command, parse_command, parse_consent }
 import ./duel { Duel, Level, Side, favored_side }
 import ./game { Game, Move, Phase, phase_of }
 import ./lesson
-import ./letters { alternatives, name, names }
+import ./letters { alternatives }
 import ./meadow { Meadow, Obstacle, is_reach_of }
-import ./picture { swim_name }
+import ./picture
 import ./verdict { gives_away_win, is_link_slip, winning_links }
 import ./warmup { AlreadySwam, SwimOrPass, SwimTurn, Warmup, is_allowed }
-
-const rules = """
-  Seahorses joined by a line can reach each other. First we take turns moving a
-  few of them. Then we take turns adding one to a chain: it must be unused, and
-  within reach of the chain's end. Whoever cannot extend the chain loses.
-  """
-
-const commands = """
-  B ne    swim B one spot: e, se, sw, w, nw or ne
-  pass    skip your swim
-  B       add B to the chain
-  hint    ask who is ahead, and what to play
-  undo    take back your last move
-  retry   go back to your last slip
-  look    show the meadow again
-  quit    leave the game
-  A seahorse swims only once, and may not split the herd. Whoever swims first
-  also opens the chain, with any seahorse.
-  """
+import ./wording { move_name, move_verb }
 
 // A move of the player's, with the game as it was when they were asked for it.
 data Turn { before: Game, move: Move }
@@ -139,7 +121,7 @@ pub fn Session.start(warmup: Warmup, level: Level, rng: Rng) -> Session {
   claim result.level == level
 
   var session = Session { level, game: Game.after_swims(warmup, [], level, rng) }
-  session.say("{rules}\nType help for the commands.")
+  session.say(wording.welcome)
   session.report_swims()
   session
 }
@@ -213,7 +195,7 @@ pub fn Session.hear(edit self, line: Str) {
   match (command, copy @game.phase) {
     (_, :finished) => {}
     (:quit, _) => @finish()
-    (:help, _) => @say_and_ask("{rules}\n\n{commands}")
+    (:help, _) => @say_and_ask(wording.help)
     (:look, _) => @look()
     (:undo, _) => @undo()
     (:retry, _) => @retry()
@@ -223,11 +205,10 @@ pub fn Session.hear(edit self, line: Str) {
     (:hint, :linking(duel)) => @say_and_ask(link_hint(duel))
     (:swim(seahorse, direction), :swimming(warmup)) => @swim(warmup, :swim(seahorse, direction))
     (:pass, :swimming(warmup)) => @swim(warmup, :pass)
-    (:link(_) | :unknown, :swimming(_)) =>
-      @say_and_ask("I need a seahorse's letter and one of e, se, sw, w, nw and ne.")
+    (:link(_) | :unknown, :swimming(_)) => @say_and_ask(wording.not_a_swim)
     (:link(seahorse), :linking(duel)) => @link(duel, seahorse)
-    (:pass | :swim(_, _), :linking(_)) => @say_and_ask("The swims are over.")
-    (:unknown, :linking(_)) => @say_and_ask("I need a seahorse's letter, or help.")
+    (:pass | :swim(_, _), :linking(_)) => @say_and_ask(wording.too_late_to_swim)
+    (:unknown, :linking(_)) => @say_and_ask(wording.not_a_link)
   }
 }
 
@@ -243,8 +224,8 @@ fn Session.swim(edit self, before: Warmup, move: SwimOrPass) {
   var warmup = before
   warmup.make(move) catch e {
     @say_and_ask(match e {
-      AlreadySwam(_) => "That seahorse has had its swim."
-      Obstacle(obstacle) => objection(obstacle)
+      AlreadySwam(_) => wording.already_swam
+      Obstacle(obstacle) => wording.swim_refusal(obstacle)
     })
 
     return
@@ -252,33 +233,19 @@ fn Session.swim(edit self, before: Warmup, move: SwimOrPass) {
 
   @turns.push(Turn { before: @game, move: :swim(move) })
   @game = Game.after_swims(warmup, @game.swims + [SwimTurn { before, move }], @level, @game.rng)
-  @say("You {describe(move)}.")
+  @say(wording.move_made(:player, :swim(move)))
   @report_swims()
-}
-
-table objection(obstacle: Obstacle) -> Str {
-  :edge        => "That's outside the meadow."
-  :seahorse    => "Another seahorse is there."
-  :splits_herd => "That would split the herd."
-}
-
-fn describe(move: SwimOrPass) -> Text {
-  if move is :pass { "pass" } else { "swim {swim_name(move)}" }
 }
 
 // Tells the computer's swim, if it has just made one, and the start of the chain, if that's come.
 fn Session.report_swims(edit self) {
   if @game.swims.last() is some(latest) and latest.before.turn() == :computer {
-    @say("I {describe(latest.move)}.")
+    @say(wording.move_made(:computer, :swim(latest.move)))
   }
 
   if copy @game.phase is :linking(duel) | :offering_lesson(duel) {
-    @say(match favored_side(duel.chain.reach, duel.opener) {
-      :player => "The swims are over. The chain starts in your favor, if you can keep it so."
-      :computer => "The swims are over. The chain starts in my favor."
-    })
-
-    if duel.chain.order.first() is some(first) { @say("I open with {name(first)}.") }
+    @say(wording.chain_start(favored_side(duel.chain.reach, duel.opener)))
+    if duel.chain.order.first() is some(first) { @say(wording.opening(first)) }
   }
 
   @look()
@@ -288,30 +255,32 @@ fn Session.link(edit self, take duel: Duel, seahorse: Int) {
   proved require @game.phase == :linking(duel)
 
   if not duel.chain.can_add(seahorse) {
-    reason = if duel.chain.is_free(seahorse) { "out of reach" } else { "already in the chain" }
-    return @say_and_ask("{name(seahorse)} is {reason}.")
+    return @say_and_ask(wording.link_refusal(duel.chain, seahorse))
   }
 
   @turns.push(Turn { before: @game, move: :link(seahorse) })
   answer_at = duel.chain.order.size + 1
   duel.play(seahorse, edit @game.rng)
-  @say("You link {name(seahorse)}.")
-  if duel.chain.order.get(answer_at) is some(answer) { @say("I link {name(answer)}.") }
+  @say(wording.move_made(:player, :link(seahorse)))
+  if duel.chain.order.get(answer_at) is some(answer) {
+    @say(wording.move_made(:computer, :link(answer)))
+  }
+
   @game.phase = phase_of(duel)
   @look()
 }
 
 fn Session.undo(edit self) {
-  latest = @turns.last() else return @say_and_ask("There's nothing to take back.")
-  @say("You take back {play_name(latest.move)}.")
+  latest = @turns.last() else return @say_and_ask(wording.nothing_to_undo)
+  @say(wording.undone(latest.move))
   @go_back_to(@turns.size - 1)
 }
 
 fn Session.retry(edit self) {
   claim is_retried(old self, self)
 
-  at = @last_slip() else return @say_and_ask("You haven't given away a win.")
-  @say("Back to before {play_name(@turns[at].move)}. You can force a win from here.")
+  at = @last_slip() else return @say_and_ask(wording.nothing_to_retry)
+  @say(wording.retried(@turns[at].move))
   @go_back_to(at)
 }
 
@@ -346,13 +315,6 @@ fn Session.go_back_to(edit self, at: Size) {
   @look()
 }
 
-fn play_name(move: Move) -> Text {
-  match move {
-    :swim(swim) => swim_name(swim)
-    :link(seahorse) => "link {name(seahorse)}"
-  }
-}
-
 fn Session.offer_lesson(edit self, duel: Duel, answer: Str) {
   proved require @game.phase == :offering_lesson(duel)
 
@@ -370,7 +332,7 @@ fn Session.offer_retry(edit self, answer: Str) {
 }
 
 fn Session.finish(edit self) {
-  @say("The seahorses drift away. Goodbye!")
+  @say(wording.goodbye)
   @game.phase = :finished
 }
 
@@ -379,8 +341,8 @@ fn Session.look(edit self) {
     :swimming(_) => @show(picture.of_meadow(@game.meadow))
     :linking(duel) | :offering_lesson(duel) | :offering_retry(duel) => {
       @show(picture.of_chain(@game.meadow, duel.chain))
-      if not duel.chain.order.is_empty() { @say("Chain: {names(duel.chain.order, "-")}") }
-      if duel.winner() is some(side) { @say(outcome(side)) }
+      if not duel.chain.order.is_empty() { @say(wording.chain_so_far(duel.chain)) }
+      if duel.winner() is some(side) { @say(wording.outcome(side)) }
     }
     :finished => {}
   }
@@ -390,32 +352,12 @@ fn Session.look(edit self) {
 
 fn Session.ask(edit self) {
   match @game.phase {
-    :swimming(warmup) => @say(swim_prompt(warmup))
-    :linking(duel) => @say(link_prompt(duel))
-    :offering_lesson(_) => @say("Curious about the pairing behind it? Type yes or no.")
-    :offering_retry(_) => @say("Try again from your last slip? Type yes or no.")
+    :swimming(warmup) => @say(wording.swim_prompt(warmup))
+    :linking(duel) => @say(wording.link_prompt(duel.chain))
+    :offering_lesson(_) => @say(wording.lesson_offer)
+    :offering_retry(_) => @say(wording.retry_offer)
     :finished => {}
   }
-}
-
-fn swim_prompt(warmup: Warmup) -> Text {
-  resting = if warmup.swimmers.is_empty() {
-    ""
-  } else {
-    " Resting: {names(warmup.swimmers.sorted())}."
-  }
-
-  "Your swim ({warmup.turns_left.ceil_div(2)} left). Type one like \"B ne\", or pass.{resting}"
-}
-
-fn link_prompt(duel: Duel) -> Text {
-  if duel.chain.order.is_empty() { return "Open the chain with any seahorse." }
-  "Your link. Within reach: {names(duel.chain.choices())}"
-}
-
-table outcome(winner: Side) -> Str {
-  :player   => "I cannot extend the chain. You win!"
-  :computer => "You cannot extend the chain. I win!"
 }
 
 // Draws from a copy of the generator, so that asking doesn't change how the computer plays.
@@ -427,8 +369,8 @@ fn swim_hint(warmup: Warmup, game_rng: Rng) -> Text {
   }
 
   match warmup.advice(edit rng) {
-    :wins(move) => "{aim}\nYou can force a win. One way is {swim_name(move)}."
-    :loses(move) => "{aim}\nWhatever you do, I can force a win. You might {describe(move)}."
+    :wins(move) => "{aim}\nYou can force a win. One way is {move_name(:swim(move))}."
+    :loses(move) => "{aim}\nWhatever you do, I can force a win. You might {move_verb(:swim(move))}."
   }
 }
 

@@ -83,13 +83,13 @@ test "whatever is typed gets a reply" (opener: Side, level: Level, seed: u32, no
   var session = Session.start(Warmup.deal(:small, opener, edit rng), level, rng)
   for junk in noise {
     for _ in 0..20 {
-      letter = name(rng.below(11))
+      seahorse = letter(rng.below(11))
       lines = [
         junk,
-        letter,
-        letter,
-        "{letter} e",
-        "{letter} nw",
+        seahorse,
+        seahorse,
+        "{seahorse} e",
+        "{seahorse} nw",
         "pass",
         "help",
         "look",
@@ -135,7 +135,7 @@ test "look, help and quit work at every stage of a game" {
     prompt = said.lines().last() else panic("it always asks")
     shown = session.reply("look")
     expect not picture_in(shown).is_blank() and said.ends_with(shown)
-    expect session.reply("help") == "{rules}\n\n{commands}\n{prompt}"
+    expect session.reply("help") == "{wording.help}\n{prompt}"
     var leaving = copy session
     expect leaving.reply("quit") == "The seahorses drift away. Goodbye!" and leaving.is_finished()
 
@@ -165,7 +165,7 @@ fn swim_told(words: Str) -> (Int, Compass) {
 
 test "any swim can be typed in the game's own words, in either case, with the short form's effect" {
   (seahorse, direction) = (each(0..10), each(Direction.all))
-  words = describe(:swim(seahorse, direction)).trim_prefix("swim ")
+  words = move_name(:swim(:swim(seahorse, direction)))
   var in_full = if each(true, false) { player_first() } else { forked_chain() }
   var in_short = copy in_full
   expect in_full.reply(each(words, words.lower_ascii(), words.upper_ascii()))
@@ -250,7 +250,7 @@ test "the computer swims at its level, and a hint suggests the advised swim at a
   var session = Session.start(warmup, level, rng)
   move = warmup.computer_move(level, edit rng)
   warmup.make(move)
-  expect session.take_output().has("I {describe(move)}.")
+  expect session.take_output().has("I {move_verb(:swim(move))}.")
   hint = session.hint_told()
   expect warmup.advice(edit rng) == if hint.is_won { :wins(hint.move) } else { :loses(hint.move) }
 }
