@@ -1,4 +1,7 @@
 // One game as a conversation: a line comes in, and lines to print go out. It uses no ports.
+// This file has the flow of a game. What it says is in wording.stet.
+part session/hints, session/offers, session/specs, session/takebacks
+
 import random { Rng }
 import ./chain { is_legal, is_stuck }
 import ./command { Command, parse_command, parse_consent }
@@ -24,98 +27,6 @@ pub type Session {
   claim is_consistent(@game, @level)
   claim every turn in @turns { is_consistent(turn.before, @level) and is_in_place(turn) }
   claim every method { @level == old @level }
-
-// The game that's played is on the meadow that's shown, and at the level that was chosen.
-spec fn is_consistent(game: Game, level: Level) -> Bool {
-  match game.phase {
-    :swimming(warmup) => warmup.meadow == game.meadow and warmup.turn() == :player
-    :linking(duel) =>
-      is_played_in(duel, game.meadow, level) and not is_stuck(duel.chain.reach, duel.chain.order)
-    :offering_lesson(duel) =>
-      is_played_in(duel, game.meadow, level) and is_stuck(duel.chain.reach, duel.chain.order)
-    :offering_retry(duel) => is_played_in(duel, game.meadow, level) and duel.winner() == :computer
-    :finished => true
-  }
-}
-
-spec fn is_played_in(duel: Duel, meadow: Meadow, level: Level) -> Bool {
-  is_reach_of(meadow, duel.chain.reach) and duel.level == level
-}
-
-// The chain so far, once it has started.
-spec fn order_in(phase: Phase) -> [Int] {
-  match phase {
-    :linking(duel) | :offering_lesson(duel) | :offering_retry(duel) => duel.chain.order
-    :swimming(_) | :finished => []
-  }
-}
-
-spec fn is_legal_move(phase: Phase, command: Command) -> Bool {
-  match (phase, command) {
-    (:swimming(warmup), :swim(seahorse, direction)) =>
-      is_allowed(warmup, :swim(seahorse, direction))
-    (:swimming(_), :pass) => true
-    (:linking(duel), :link(link)) => is_legal(duel.chain.reach, duel.chain.order, link)
-    else => false
-  }
-}
-
-spec fn command_for(move: Move) -> Command {
-  match move {
-    :swim(:swim(seahorse, direction)) => :swim(seahorse, direction)
-    :swim(:pass) => :pass
-    :link(link) => :link(link)
-  }
-}
-
-// A swim was made during the swims, and a link where the chain allowed it.
-spec fn is_in_place(turn: Turn) -> Bool {
-  match (turn.before.phase, turn.move) {
-    (:swimming(_), :swim(_)) => true
-    (:linking(duel), :link(link)) => is_legal(duel.chain.reach, duel.chain.order, link)
-    else => false
-  }
-}
-
-spec fn is_unchanged(before: Session, after: Session) -> Bool {
-  after.game == before.game and after.turns == before.turns
-}
-
-// The game is just as it was before this turn's move, and only the earlier moves stand.
-spec fn is_back_at(before: Session, at: Int, after: Session) -> Bool {
-  0 <= at < before.turns.size
-    and after.game == before.turns[at].before
-    and after.turns == before.turns[..at]
-}
-
-// The turn's move is a link, and a slip.
-spec fn has_link_slip(turn: Turn) -> Bool {
-  (:linking(duel), :link(link)) = (turn.before.phase, turn.move) else return false
-  is_link_slip(duel.chain.reach, duel.chain.order, link)
-}
-
-// No link that gave away a win is passed over, and if it goes back to a link, that one did.
-spec fn is_retried(before: Session, after: Session) -> Bool {
-  at = after.turns.size
-  if at == before.turns.size {
-    is_unchanged(before, after) and every turn in before.turns { not has_link_slip(turn) }
-  } else {
-    is_back_at(before, at, after)
-      and (before.turns[at].move is :swim(_) or has_link_slip(before.turns[at]))
-      and every later in at + 1..before.turns.size { not has_link_slip(before.turns[later]) }
-  }
-}
-
-// Each side has had one more swim. If that was the last, the side that swam first opens the chain.
-spec fn is_one_round_later(before: Warmup, after: Phase) -> Bool {
-  match after {
-    :swimming(warmup) =>
-      warmup.turns_left == before.turns_left - 2 and warmup.opener == before.opener
-    :linking(duel) | :offering_lesson(duel) =>
-      before.turns_left <= 2 and duel.opener == before.opener
-    :offering_retry(_) | :finished => false
-  }
-}
 
 pub fn Session.start(warmup: Warmup, level: Level, rng: Rng) -> Session {
   claim result.level == level
@@ -199,8 +110,8 @@ pub fn Session.hear(edit self, line: Str) {
     (:look, _) => @look()
     (:undo, _) => @undo()
     (:retry, _) => @retry()
-    (_, :offering_lesson(duel)) => @offer_lesson(duel, line)
-    (_, :offering_retry(_)) => @offer_retry(line)
+    (_, :offering_lesson(duel)) => @hear_lesson_answer(duel, line)
+    (_, :offering_retry(_)) => @hear_retry_answer(line)
     (:hint, :swimming(warmup)) => @say_and_ask(swim_hint(warmup, @game.rng))
     (:hint, :linking(duel)) => @say_and_ask(link_hint(duel))
     (:swim(seahorse, direction), :swimming(warmup)) => @swim(warmup, :swim(seahorse, direction))
@@ -259,76 +170,15 @@ fn Session.link(edit self, take duel: Duel, seahorse: Int) {
   }
 
   @turns.push(Turn { before: @game, move: :link(seahorse) })
-  answer_at = duel.chain.order.size + 1
+  answer_position = duel.chain.order.size + 1
   duel.play(seahorse, edit @game.rng)
   @say(wording.move_made(:player, :link(seahorse)))
-  if duel.chain.order.get(answer_at) is some(answer) {
+  if duel.chain.order.get(answer_position) is some(answer) {
     @say(wording.move_made(:computer, :link(answer)))
   }
 
   @game.phase = phase_of(duel)
   @look()
-}
-
-fn Session.undo(edit self) {
-  latest = @turns.last() else return @say_and_ask(wording.nothing_to_undo)
-  @say(wording.undone(latest.move))
-  @go_back_to(@turns.size - 1)
-}
-
-fn Session.retry(edit self) {
-  claim is_retried(old self, self)
-
-  at = @last_slip() else return @say_and_ask(wording.nothing_to_retry)
-  @say(wording.retried(@turns[at].move))
-  @go_back_to(at)
-}
-
-fn Session.last_slip(self) -> Size? {
-  claim if result is some(at) {
-    at < @turns.size and (@turns[at].move is :swim(_) or has_link_slip(@turns[at]))
-  }
-
-  claim every later in (result else -1) + 1..@turns.size { not has_link_slip(@turns[later]) }
-
-  for at in reverse 0..@turns.size {
-    if @turns[at].is_slip() { return at }
-  }
-
-  none
-}
-
-fn Turn.is_slip(self) -> Bool {
-  proved require is_in_place(self)
-  claim if @move is :link(_) { result == has_link_slip(self) }
-
-  match (@before.phase, @move) {
-    (:swimming(warmup), :swim(move)) => warmup.missed_win(move) is not none
-    (:linking(duel), :link(link)) => gives_away_win(duel.chain, link)
-    else => panic("only a legal move is kept")
-  }
-}
-
-fn Session.go_back_to(edit self, at: Size) {
-  @game = @turns[at].before
-  @turns.truncate(at)
-  @look()
-}
-
-fn Session.offer_lesson(edit self, duel: Duel, answer: Str) {
-  proved require @game.phase == :offering_lesson(duel)
-
-  is_curious = parse_consent(answer) else return @ask()
-  if not is_curious { return @finish() }
-  @say("{lesson.teach(@game.swims, @game.meadow, duel)}\n")
-  if duel.winner() == :player or @last_slip() is none { return @finish() }
-  @game.phase = :offering_retry(duel)
-  @ask()
-}
-
-fn Session.offer_retry(edit self, answer: Str) {
-  is_willing = parse_consent(answer) else return @ask()
-  if is_willing { @retry() } else { @finish() }
 }
 
 fn Session.finish(edit self) {
@@ -358,26 +208,6 @@ fn Session.ask(edit self) {
     :offering_retry(_) => @say(wording.retry_offer)
     :finished => {}
   }
-}
-
-// Draws from a copy of the generator, so that asking doesn't change how the computer plays.
-fn swim_hint(warmup: Warmup, game_rng: Rng) -> Text {
-  var rng = copy game_rng
-  aim = match warmup.opener {
-    :player => "You open, so you want a herd that can't all be paired up along the lines."
-    :computer => "I open, so you want a herd that can all be paired up along the lines."
-  }
-
-  match warmup.advice(edit rng) {
-    :wins(move) => "{aim}\nYou can force a win. One way is {move_name(:swim(move))}."
-    :loses(move) => "{aim}\nWhatever you do, I can force a win. You might {move_verb(:swim(move))}."
-  }
-}
-
-fn link_hint(duel: Duel) -> Text {
-  links = winning_links(duel.chain)
-  if links.is_empty() { return "Whatever you link, I can force a win." }
-  "You can force a win with {alternatives(links)}."
 }
 
 fn Session.say(edit self, text: Str) { @unsent.push(text) }
