@@ -1,7 +1,4 @@
-// A triangle 0 1 2, with 3 hanging from 2.
-fn kite() -> Chain {
-  Chain(Reach { count: 4, lines: [(0, 1), (1, 2), (2, 0), (2, 3)] })
-}
+import ./samples { kite }
 
 test "any seahorse can open the chain, but a stranger can't" {
   expect kite().choices() == [0, 1, 2, 3]

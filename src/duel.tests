@@ -1,12 +1,7 @@
+import ./samples { sparse_reach }
 import ./slow_chain_model { can_force_win, legal_links, links_that_win, links_that_win_at_once }
 
 type Count = Int where 1 <= it <= 10
-
-fn random_reach(count: Count, edit rng: Rng) -> Reach {
-  var lines = List<(Int, Int)>()
-  for _ in 0..rng.below(2 * count) { lines.push((rng.below(count), rng.below(count))) }
-  Reach { count, lines }
-}
 
 // Whether any way of playing on beats the computer.
 fn can_be_beaten(duel: Duel, edit rng: Rng) -> Bool {
@@ -26,7 +21,7 @@ test "at full strength, it can be beaten just when the chain starts in the playe
   seed: u32,
 ) {
   var rng = random.new(seed)
-  reach = random_reach(count, edit rng)
+  reach = sparse_reach(count, edit rng)
   duel = Duel.start(reach, opener, :perfect, edit rng)
   expect can_be_beaten(duel, edit rng) == (can_force_win(reach, []) == (opener is :player))
 }
@@ -37,7 +32,7 @@ test "at full strength, it wins after the player's first mistake" (
   seed: u32,
 ) {
   var rng = random.new(seed), has_erred = false
-  reach = random_reach(count, edit rng)
+  reach = sparse_reach(count, edit rng)
   var duel = Duel.start(reach, opener, :perfect, edit rng)
   while rng.choice(legal_links(reach, duel.chain.order)) is some(link) {
     if can_force_win(reach, duel.chain.order + [link]) { has_erred = true }
@@ -77,7 +72,7 @@ test "at full strength, it takes the first link that wins at once, and looks no 
   seed: u32,
 ) {
   var rng = random.new(seed)
-  duel = Duel.start(random_reach(count, edit rng), opener, :perfect, edit rng)
+  duel = Duel.start(sparse_reach(count, edit rng), opener, :perfect, edit rng)
   expect_wins_taken_at_once(duel, edit rng)
 }
 
@@ -122,7 +117,7 @@ test "in a lost chain, it leaves the smallest share of winning replies" (
   seed: u32,
 ) {
   var rng = random.new(seed)
-  reach = random_reach(count, edit rng)
+  reach = sparse_reach(count, edit rng)
   var duel = Duel.start(reach, :player, level, edit rng)
   while rng.choice(links_that_win(reach, duel.chain.order)) is some(link) {
     lost = duel.chain.order + [link]

@@ -1,4 +1,5 @@
 import random { Rng }
+import ./samples { random_reach, sparse_reach }
 import ./slow_chain_model { can_force_win, legal_links, numbered_reach }
 
 fn expect_right_verdict(chain: Chain) {
@@ -45,9 +46,8 @@ test "every set of lines among up to six seahorses is judged as the model judges
 type Count = Int where 1 <= it <= 14
 
 test "the winning links are the model's, all along a random chain" (count: Count, seed: u32) {
-  var rng = random.new(seed), lines = List<(Int, Int)>()
-  for _ in 0..rng.below(2 * count) { lines.push((rng.below(count), rng.below(count))) }
-  reach = Reach { count, lines }
+  var rng = random.new(seed)
+  reach = sparse_reach(count, edit rng)
   var chain = Chain(reach)
   loop {
     links = legal_links(reach, chain.order)
@@ -74,9 +74,9 @@ test "there's a verdict for any lines among up to 20 seahorses, sparse or dense"
   count: LargeCount,
   seed: u32,
 ) {
-  var rng = random.new(seed), lines = List<(Int, Int)>()
-  for _ in 0..count / 2 + rng.below(3 * count) { lines.push((rng.below(count), rng.below(count))) }
-  judge_along_a_chain(Reach { count, lines }, edit rng)
+  var rng = random.new(seed)
+  reach = random_reach(count, count / 2 + rng.below(3 * count), edit rng)
+  judge_along_a_chain(reach, edit rng)
 }
 
 // Each detour adds an even number of seahorses between two earlier ones, which makes odd loops
@@ -106,15 +106,14 @@ test "the gates and the number of pairs don't depend on how the seahorses are nu
   count: LargeCount,
   seed: u32,
 ) {
-  var rng = random.new(seed), lines = List<(Int, Int)>()
-  for _ in 0..count / 2 + rng.below(count) { lines.push((rng.below(count), rng.below(count))) }
-  reach = Reach { count, lines }
+  var rng = random.new(seed)
+  reach = random_reach(count, count / 2 + rng.below(count), edit rng)
   end = rng.below(count)
   gates = propose(Chain(reach).extended(end)).groups.map(group => group is none)
   var numbers = List.filled_by(count, at => at)
   for _ in 0..20 {
     rng.shuffle(edit numbers)
-    renumbered = Reach { count, lines: lines.map(((a, b)) => (numbers[a], numbers[b])) }
+    renumbered = Reach { count, lines: reach.lines.map(((a, b)) => (numbers[a], numbers[b])) }
     groups = propose(Chain(renumbered).extended(numbers[end])).groups
     expect numbers.map(number => groups[number] is none) == gates
     expect pair_count(renumbered) == pair_count(reach)
