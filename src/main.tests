@@ -2,6 +2,7 @@
 // Whole games that go through it are in recorded/.
 import server/scenarios { CommandResult, becomes_true, run_command, start_command }
 import ./duel { Side }
+import ./session { deal }
 
 pub fn with_game(scene: fn()) { scenarios.run(main, autostart: false, scene) }
 
@@ -41,15 +42,14 @@ test "the options and their defaults reach the game" with scenarios {
     ("--level easy --size small", :easy, :small, :computer),
     ("--level medium --size large --first", :medium, :large, :player),
   )
-  seed = u64(each(0..6))
+  seed = u32(each(0..6))
   typed =
     "pass\n".repeat(3) + "a b c d e f g h i j k l m n o p q r s t ".replace(" ", "\n").repeat(10)
-  var rng = random.new(seed)
-  warmup = Warmup.deal(scale, opener, edit rng)
-  var session = Session.start(warmup, level, rng)
+  game = deal(scale, opener, level, seed)
+  var session = game.session
   for line in typed.lines() { session.hear(line) }
   title = "THE SEAHORSE CHAIN (seed {seed}, level {level.name})"
-  expected = "{title}\n\n{session.take_output().join("\n")}\n"
+  expected = "{title}\n\n{game.opening_words}\n{session.take_output().join("\n")}\n"
   with_game(() => {
     expect run_command("--seed {seed} {arguments}", input: typed)
       == CommandResult { exit_code: 0, stdout: expected }

@@ -1,4 +1,7 @@
 // Reads what the program prints as a player would, without the code that printed it.
+import ./duel { Side }
+import ./meadow { Direction }
+import ./warmup { SwimOrPass }
 
 pub fn letter(seahorse: Int) -> Text { "{Char(u8(Int('A') + seahorse))}" }
 
@@ -42,4 +45,35 @@ pub fn line_after(text: Str, start: Str) -> Text? {
 // Only a picture's lines are indented this far. It has blank ones where no line is left in play.
 pub fn picture_in(text: Str) -> Text {
   text.lines().filter(line => line.is_empty() or line.starts_with("   ")).join("\n")
+}
+
+// As a player would read the picture, with north at the top.
+pub table Compass | word: Str   | rows: Int | columns: Int {
+  e               | "east"      | 0         | 2
+  se              | "southeast" | 1         | 1
+  sw              | "southwest" | 1         | -1
+  w               | "west"      | 0         | -2
+  nw              | "northwest" | -1        | -1
+  ne              | "northeast" | -1        | 1
+}
+
+pub fn on_compass(direction: Direction) -> Compass { Compass.all[Int(direction)] }
+
+// As the game should name it.
+pub fn name_of(move: SwimOrPass) -> Text {
+  :swim(seahorse, direction) = move else return "a pass"
+  "{letter(seahorse)} {on_compass(direction).word}"
+}
+
+// The swims and passes that were told, and who made each.
+pub fn swims_told(said: Str) -> List<(Side, SwimOrPass)> {
+  said.lines().filter_map(line => {
+    rest = try (line.strip_prefix("I ") else line.strip_prefix("You "))
+    side: Side = if line.starts_with("I ") { :computer } else { :player }
+    if rest == "pass." { return (side, SwimOrPass.pass) }
+    words = try rest.strip_prefix("swim ")
+    direction = Direction.all.first_where(way => words[2..] == "{on_compass(way).word}.")
+      else panic("it's a direction")
+    (side, :swim(number(words[0]), direction))
+  })
 }

@@ -1,6 +1,8 @@
 import random
 import ./meadow { Direction, Scale, Spot }
-import ./reader { letter, line_after, lines_seen, number, picture_in, seahorses_in }
+import ./reader {
+  letter, line_after, lines_seen, name_of, number, on_compass, picture_in, seahorses_in, swims_told,
+}
 import ./samples { forked_meadow }
 import ./slow_chain_model { can_force_win, legal_links, links_that_win }
 import ./slow_swim_model { after, allowed_moves, can_force_favor, is_slip }
@@ -9,6 +11,21 @@ fn player_first() -> Session {
   var session = Session.start(Warmup(forked_meadow(), :player), :perfect, random.new(1))
   _ = session.take_output()
   session
+}
+
+// A game as main deals it, with the position before any swim and the generator as it was then.
+pub data Deal { session: Session, opening_words: Text, warmup: Warmup, rng: Rng }
+
+pub fn deal(scale: Scale, opener: Side, level: Level, seed: u32) -> Deal {
+  var rng = random.new(seed)
+  warmup = Warmup.deal(scale, opener, edit rng)
+  var session = Session.start(warmup, level, rng)
+  opening_words = session.take_output().join("\n")
+  Deal { session, opening_words, warmup, rng }
+}
+
+fn dealt(scale: Scale, opener: Side, level: Level, seed: u32) -> Session {
+  deal(scale, opener, level, seed).session
 }
 
 fn Session.reply(edit self, line: Str) -> Text {
@@ -70,8 +87,7 @@ test "whoever cannot extend the chain loses" {
 }
 
 test "the verdict that's announced is the model's" (opener: Side, level: Level, seed: u32) {
-  var rng = random.new(seed)
-  var session = Session.start(Warmup.deal(:small, opener, edit rng), level, rng)
+  var session = dealt(:small, opener, level, seed)
   said = session.reply("pass") + session.reply("pass")
   is_players = can_force_win(session.game.meadow.reach(), []) == (opener is :player)
   expect said.contains("starts in your favor") == is_players
@@ -79,8 +95,8 @@ test "the verdict that's announced is the model's" (opener: Side, level: Level, 
 }
 
 test "whatever is typed gets a reply" (opener: Side, level: Level, seed: u32, noise: List<Text>) {
-  var rng = random.new(seed)
-  var session = Session.start(Warmup.deal(:small, opener, edit rng), level, rng)
+  game = deal(:small, opener, level, seed)
+  var session = game.session, rng = copy game.rng
   for junk in noise {
     for _ in 0..20 {
       seahorse = letter(rng.below(11))
@@ -147,22 +163,6 @@ test "look, help and quit work at every stage of a game" {
   expect session.game.phase is :offering_lesson(_)
 }
 
-// As a player would read the picture, with north at the top.
-table Compass | word: Str   | rows: Int | columns: Int {
-  e           | "east"      | 0         | 2
-  se          | "southeast" | 1         | 1
-  sw          | "southwest" | 1         | -1
-  w           | "west"      | 0         | -2
-  nw          | "northwest" | -1        | -1
-  ne          | "northeast" | -1        | 1
-}
-
-// Reads words such as "B northeast."
-fn swim_told(words: Str) -> (Int, Compass) {
-  way = Compass.all.first_where(way => words[2..] == "{way.word}.") else panic("it's a direction")
-  (number(words[0]), way)
-}
-
 test "any swim can be typed in the game's own words, in either case, with the short form's effect" {
   (seahorse, direction) = (each(0..10), each(Direction.all))
   words = move_name(:swim(:swim(seahorse, direction)))
@@ -177,14 +177,10 @@ test "any swim can be typed in the game's own words, in either case, with the sh
 type Onlooker { scale: Scale, spots: List<Spot>, resting: List<Int> = [], turns: List<Side> = [] }
 
 fn Onlooker.listen(edit self, said: Str) {
-  for line in said.lines() {
-    (who, some(rest)) = line.cut(' ') else continue
-    if not (who == "I" or who == "You") { continue }
-    if rest == "pass." or rest.starts_with("swim ") {
-      @turns.push(if who == "I" { :computer } else { :player })
-    }
-
-    (seahorse, way) = swim_told(rest.strip_prefix("swim ") else continue)
+  for (side, move) in swims_told(said) {
+    @turns.push(side)
+    :swim(seahorse, direction) = move else continue
+    way = on_compass(direction)
     from = @spots[seahorse]
     @spots[seahorse] = Spot { row: from.row + way.rows, column: from.column + way.columns }
     @resting.push(seahorse)
@@ -195,15 +191,14 @@ fn Onlooker.meadow(self) -> Meadow {
   Meadow.of(@scale, @spots) else panic("the swims that were told leave one whole herd")
 }
 
-// Asks for a hint, checks the aim that it gives, and returns the swim that it suggests, if any.
-fn Session.checked_swim_hint(edit self, opener: Side) -> (Int, Compass)? {
+// Asks for a hint, checks the aim that it gives, and returns the move that it suggests.
+fn Session.checked_swim_hint(edit self, opener: Side) -> SwimOrPass {
   expect @reply("hint").starts_with(match opener {
     :player => "You open, so you want a herd that can't all be paired up"
     :computer => "I open, so you want a herd that can all be paired up"
   })
 
-  :swim(seahorse, direction) = @hint_told().move else return none
-  (seahorse, Compass.all[Int(direction)])
+  @hint_told().move
 }
 
 test "the swims are made just as they're told, and the verdict after them is the model's" (
@@ -212,17 +207,16 @@ test "the swims are made just as they're told, and the verdict after them is the
   level: Level,
   seed: u32,
 ) {
-  var rng = random.new(seed)
-  warmup = Warmup.deal(scale, opener, edit rng)
-  var session = Session.start(warmup, level, rng)
-  var seen = Onlooker { scale, spots: warmup.meadow.spots }
-  var said = session.take_output().join("\n")
+  game = deal(scale, opener, level, seed)
+  var session = game.session, said = game.opening_words, rng = copy game.rng
+  var seen = Onlooker { scale, spots: game.warmup.meadow.spots }
   for left in reverse 1..=scale.swims_each {
     seen.listen(said)
     expect said.contains(picture.of_meadow(seen.meadow()))
     prompt = line_after(said, "Your swim ({left} left).") else panic("it's the player's swim")
     expect seahorses_in(prompt) == seen.resting.sorted()
-    if session.checked_swim_hint(opener) is some((seahorse, way)) and rng.below(3) > 0 {
+    if session.checked_swim_hint(opener) is :swim(seahorse, direction) and rng.below(3) > 0 {
+      way = on_compass(direction)
       said = session.reply("{letter(seahorse)} {way.name}")
       expect said.starts_with("You swim {letter(seahorse)} {way.word}.\n")
     } else {
@@ -245,12 +239,11 @@ test "the computer swims at its level, and a hint suggests the advised swim at a
   level: Level,
   seed: u32,
 ) {
-  var rng = random.new(seed)
-  var warmup = Warmup.deal(:small, :computer, edit rng)
-  var session = Session.start(warmup, level, rng)
+  game = deal(:small, :computer, level, seed)
+  var session = game.session, warmup = game.warmup, rng = copy game.rng
   move = warmup.computer_move(level, edit rng)
   warmup.make(move)
-  expect session.take_output().has("I {move_verb(:swim(move))}.")
+  expect game.opening_words.lines().has("I {move_verb(:swim(move))}.")
   hint = session.hint_told()
   expect warmup.advice(edit rng) == if hint.is_won { :wins(hint.move) } else { :loses(hint.move) }
 }
@@ -383,13 +376,6 @@ test "undo takes back a move and the answer to it, as far back as the first turn
     == "There's nothing to take back.\nYour swim (2 left). Type one like \"B ne\", or pass."
 }
 
-fn dealt(scale: Scale, opener: Side, level: Level, seed: u32) -> Session {
-  var rng = random.new(seed)
-  var session = Session.start(Warmup.deal(scale, opener, edit rng), level, rng)
-  _ = session.take_output()
-  session
-}
-
 // A legal move as it's typed, and as the game should name it.
 data Choice { line: Text, name: Text }
 
@@ -456,21 +442,6 @@ test "after any takebacks, the game goes on as if only the moves that stand had 
 
 fn Session.prompt(edit self) -> Text { @reply("look").lines().last() else panic("it always asks") }
 
-// The swims and passes that were told, by either side.
-fn moves_told(said: Str) -> List<SwimOrPass> {
-  said.lines().filter_map(line => {
-    rest = try (line.strip_prefix("I ") else line.strip_prefix("You "))
-    if rest == "pass." { return SwimOrPass.pass }
-    (seahorse, way) = swim_told(try rest.strip_prefix("swim "))
-    :swim(seahorse, Direction.all[Int(way)])
-  })
-}
-
-fn name_of(move: SwimOrPass) -> Text {
-  :swim(seahorse, direction) = move else return "a pass"
-  "{letter(seahorse)} {Compass.all[Int(direction)].word}"
-}
-
 // Plays at random to the end of the chain, and returns what was said.
 fn Session.play_out(edit self, edit rng: Rng) -> Text {
   var said = ""
@@ -480,10 +451,9 @@ fn Session.play_out(edit self, edit rng: Rng) -> Text {
 
 // Compares a whole game's lesson with the model, which knows the swims only from what was said.
 fn expect_models_slips(scale: Scale, opener: Side, level: Level, seed: u32) {
-  var rng = random.new(seed)
-  var warmup = Warmup.deal(scale, opener, edit rng)
-  var session = Session.start(warmup, level, rng), expected = ""
-  for at, move in moves_told(session.play_out(edit rng)) {
+  game = deal(scale, opener, level, seed)
+  var session = game.session, warmup = game.warmup, rng = copy game.rng, expected = ""
+  for at, (_, move) in swims_told("{game.opening_words}\n{session.play_out(edit rng)}") {
     maker = warmup.turn() else panic("there's a swim left")
     if is_slip(warmup, move) {
       way = allowed_moves(warmup).first_where(way => can_force_favor(after(warmup, way), maker))
