@@ -57,46 +57,6 @@ test "a player who never slipped is shown a pairing of their own" {
     and lesson.contains("Nobody slipped")
 }
 
-// The size of a maximum matching, by trying each line in and out.
-fn most_pairs(lines: [(Int, Int)]) -> Int {
-  (a, b) = lines.first() else return 0
-  apart = lines.filter(((c, d)) => c != a and c != b and d != a and d != b)
-  max(most_pairs(lines[1..]), 1 + most_pairs(apart))
-}
-
-test "after any game, the pairs shown are a maximum matching, and the slips are the model's" (
-  opener: Side,
-  level: Level,
-  seed: u32,
-) {
-  var rng = random.new(seed)
-  meadow = Meadow.scatter(Scale.small, edit rng)
-  reach = meadow.reach()
-  var duel = Duel.start(reach, opener, level, edit rng)
-  while rng.choice(duel.chain.choices()) is some(link) { duel.play(link, edit rng) }
-  lesson = teach([], meadow, duel)
-  order = duel.chain.order
-  for at in 0..order.size {
-    is_slip = can_force_win(reach, order[..at]) and can_force_win(reach, order[..at + 1])
-    expect lesson.contains("slipped at link {at + 1},") == is_slip
-  }
-
-  parts = pairings_told(lesson)
-  for at, plan in duel.plans {
-    used = order[..plan.since]
-    pairs =
-      parts[at].lines().first_where(line => line.starts_with("Pairs:")) else panic("it lists them")
-    expect pairs.count("#")
-      == most_pairs(reach.lines.filter(((a, b)) => not used.has(a) and not used.has(b)))
-    expect parts[at].contains("I strayed") == plan.has_strayed()
-    for line in parts[at].lines() {
-      [_, _, link, "so", _, _, _, _, answer] = line.words().list() else continue
-      expect pairs.contains("{link[..1]}#{answer[..1]}")
-        or pairs.contains("{answer[..1]}#{link[..1]}")
-    }
-  }
-}
-
 // A game at any size, in which the player now and then plays at random, and otherwise to win.
 fn finished_game(scale: Scale, opener: Side, level: Level, seed: u32) -> (Meadow, Duel) {
   var rng = random.new(seed)
@@ -110,6 +70,22 @@ fn finished_game(scale: Scale, opener: Side, level: Level, seed: u32) -> (Meadow
   (meadow, duel)
 }
 
+fn expect_models_link_slips(meadow: Meadow, duel: Duel) {
+  lesson = teach([], meadow, duel)
+  var slip_count = 0
+  for at, link in duel.chain.order {
+    winning = links_that_win(duel.chain.reach, duel.chain.order[..at])
+    if winning.is_empty() or winning.has(link) { continue }
+    slip_count += 1
+    who = if (at % 2 == 0) == (duel.opener is :player) { "You" } else { "I" }
+    start = "{who} slipped at link {at + 1}, with {letter(link)}. The way to win was "
+    expect line_after(lesson, start).map(rest => seahorses_in(rest)) == some(winning)
+  }
+
+  expect lesson.count("slipped at link") == slip_count
+  expect lesson.contains("Nobody slipped") == (slip_count == 0)
+}
+
 test "each slip is put down to the side that made it, with the links that would have won" (
   scale: Scale,
   opener: Side,
@@ -117,19 +93,7 @@ test "each slip is put down to the side that made it, with the links that would 
   seed: u32,
 ) {
   (meadow, duel) = finished_game(scale, opener, level, seed)
-  lesson = teach([], meadow, duel)
-  var slip_count = 0
-  for at, link in duel.chain.order {
-    winning = links_that_win(duel.chain.reach, duel.chain.order[..at])
-    if winning.is_empty() or winning.has(link) { continue }
-    slip_count += 1
-    who = if (at % 2 == 0) == (opener is :player) { "You" } else { "I" }
-    start = "{who} slipped at link {at + 1}, with {letter(link)}. The way to win was "
-    expect line_after(lesson, start).map(rest => seahorses_in(rest)) == some(winning)
-  }
-
-  expect lesson.count("slipped at link") == slip_count
-  expect lesson.contains("Nobody slipped") == (slip_count == 0)
+  expect_models_link_slips(meadow, duel)
 }
 
 // Cuts the lesson at each heading. The last part has the slips and the closing paragraph too.
@@ -163,18 +127,19 @@ fn pairs_listed(lesson: Str) -> List<(Int, Int)> {
   listed.words().map(pair => (number(pair[0]), number(pair[2])))
 }
 
-test "the pairs that are listed and drawn are a maximum matching, and win for the side named" (
-  scale: Scale,
-  opener: Side,
-  level: Level,
-  seed: u32,
-) {
-  (meadow, duel) = finished_game(scale, opener, level, seed)
+// The size of a maximum matching, by trying each line in and out.
+fn most_pairs(lines: [(Int, Int)]) -> Int {
+  (a, b) = lines.first() else return 0
+  apart = lines.filter(((c, d)) => c != a and c != b and d != a and d != b)
+  max(most_pairs(lines[1..]), 1 + most_pairs(apart))
+}
+
+fn expect_models_pairs(meadow: Meadow, duel: Duel) {
   lesson = teach([], meadow, duel)
   reach = meadow.reach()
   for part in pairings_told(lesson) {
     used = duel.chain.order[..size_shown(part, duel.chain.order)]
-    is_computers_turn = (used.size % 2 == 0) == (opener is :computer)
+    is_computers_turn = (used.size % 2 == 0) == (duel.opener is :computer)
     expect part.contains("You could have used") == is_computers_turn
     expect part.contains("You could have used") == duel.plans.is_empty()
     expect not can_force_win(reach, used)
@@ -199,6 +164,16 @@ test "the pairs that are listed and drawn are a maximum matching, and win for th
       expect most_pairs(with_end) == pairs.size
     }
   }
+}
+
+test "the pairs that are listed and drawn are a maximum matching, and win for the side named" (
+  scale: Scale,
+  opener: Side,
+  level: Level,
+  seed: u32,
+) {
+  (meadow, duel) = finished_game(scale, opener, level, seed)
+  expect_models_pairs(meadow, duel)
 }
 
 // Compares what a game's lesson says of each of the computer's answers with the model.
@@ -308,5 +283,26 @@ test "the lesson tells every pairing that the computer took up, oldest first, as
       pairing = held.get(size_shown(part, duel.chain.order)) else panic("it was taken up then")
       expect pairs_listed(part).all(((a, b)) => pairing.partner(a) == b)
     }
+  }
+}
+
+// The player in `finished_game` mostly plays to win, so this one links at random throughout.
+test "after a game of random links, the lesson is the model's, and tells each plan on record" (
+  opener: Side,
+  level: Level,
+  seed: u32,
+) {
+  var rng = random.new(seed)
+  meadow = Meadow.scatter(Scale.small, edit rng)
+  var duel = Duel.start(meadow.reach(), opener, level, edit rng)
+  while rng.choice(duel.chain.choices()) is some(link) { duel.play(link, edit rng) }
+  expect_models_link_slips(meadow, duel)
+  expect_models_pairs(meadow, duel)
+  expect_models_answers(meadow, duel)
+
+  parts = pairings_told(teach([], meadow, duel))
+  for at, plan in duel.plans {
+    expect size_shown(parts[at], duel.chain.order) == plan.since
+    expect parts[at].contains("I strayed") == plan.has_strayed()
   }
 }

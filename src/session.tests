@@ -204,7 +204,7 @@ test "the swims are made just as they're told, and the verdict after them is the
   var seen = Onlooker { scale, spots: game.warmup.meadow.spots }
   for left in reverse 1..=scale.swims_each {
     seen.listen(said)
-    expect said.contains(picture.of_meadow(seen.meadow()))
+    expect said.contains(picture.of_meadow(seen.meadow())) and not said.contains("starts in")
     prompt = line_after(said, "Your swim ({left} left).") else panic("it's the player's swim")
     expect seahorses_in(prompt) == seen.resting.sorted()
     if session.hint_told().move is :swim(seahorse, direction) and rng.below(3) > 0 {
@@ -225,14 +225,6 @@ test "the swims are made just as they're told, and the verdict after them is the
   expect said.contains("starts in your favor") == is_players
   expect said.contains("starts in my favor") == not is_players
   expect said.contains("I open with") == (opener is :computer)
-}
-
-test "the verdict that's announced is the model's" (opener: Side, level: Level, seed: u32) {
-  var session = dealt(:small, opener, level, seed)
-  said = session.reply("pass") + session.reply("pass")
-  is_players = can_force_win(session.game.meadow.reach(), []) == (opener is :player)
-  expect said.contains("starts in your favor") == is_players
-  expect said.contains("starts in my favor") == not is_players
 }
 
 // The chain
