@@ -1,60 +1,150 @@
 # The Seahorse Chain
 
-A duel against the computer, played a line at a time in a terminal. Lines in the meadow show which
-seahorses can reach each other. First you take turns moving a few of them. Then you take turns
-adding an unused one, within reach of the end, to a chain. Whoever cannot extend it loses. The
-computer plays by maximum matching, and afterward offers to show each pairing that it followed.
+The Seahorse Chain is a game against the computer, which you play a line at a time in a terminal.
+It teaches a trick from graph theory by using it against you. After each game, it offers a lesson
+that shows you the trick, and where either side went wrong.
 
-    stet build
-    tmp/main
-    tmp/main --level easy --size small
-    tmp/main --seed 5
+## The game
+A herd of seahorses sits in a meadow, and lines show which of them can reach each other. A game has
+two parts.
 
-In that last game, typing `H e` and then `D ne` leads here, where only one link wins:
+First come the **swims**. A swim moves one seahorse to a free spot beside it, which changes who can
+reach whom. You and the computer take turns, with two swims each, or three in the large meadow, and
+you may pass instead. A seahorse swims only once, and may not split the herd.
 
-    The swims are over. The chain starts in your favor, if you can keep it so.
-    I open with J.
+Then comes the **chain**. Whoever swam first opens it with any seahorse. You then take turns adding
+a **link**: an unused seahorse within reach of the chain's newest end. Whoever cannot add one loses.
+The chain starts **in your favor** if you can force a win of it from the meadow that the swims left.
 
-        A --- D --- B           C
-               \   / \         /
-                \ /   \       /
-                 E --- F --- G
-                / \   / \   / \
-               /   \ /   \ /   \
-              H --- I ---[J]--- K
-               \   /
-                \ /
-                 M
-                  \
-                   \
-                    L --- N
+The trick is a **pairing**, which is a set of separate pairs of seahorses, each joined by a line. If
+the computer can answer each of your links with that seahorse's partner, it's never stuck. It finds
+such a pairing by looking for a **maximum matching**, which is a pairing with as many pairs as the
+lines allow.
 
-    Chain: J
-    Your link. Within reach: F G I K
+A **move** is a swim, a pass or a link, and a **slip** is a move that gives away a win that could
+have been forced. At **full strength**, which is the default, the computer never slips in the chain,
+and it takes any link that **wins at once** by leaving you nobody within reach. But its swims look
+only one reply ahead, so a careful player can sometimes outswim it.
 
-If you pick the wrong one, you get a second chance. Here `>` marks what you type, and the pictures
-are left out:
+## Build it and play
+With Stet installed, run `stet build` in this folder, and then start a game with `tmp/main`.
 
-    > F
-    You link F.
-    I link B.
-    Chain: J-F-B
-    Your link. Within reach: D E
-    > retry
-    Back to before link F. You can force a win from here.
-    Chain: J
-    Your link. Within reach: F G I K
-    > hint
-    You can force a win with K.
+Here is a whole game with its lesson. `>` marks the lines that you type. In a picture, a dot is a
+free spot, `[A]` is the end of the chain, and small letters are already in it. Links are drawn with
+`*`, and pairs with `#`.
 
-A *slip* is a swim, a pass or a link that gives away a win that could have been forced. The lesson
-names both sides' slips, and if you lost after one of yours, it offers another try. `undo` and
-`retry` work at every prompt, as often as you like, and what you take back leaves no trace.
+```
+$ tmp/main --size small --seed 4
+THE SEAHORSE CHAIN (seed 4, level perfect)
+
+Seahorses joined by a line can reach each other. First we take turns moving a
+few of them. Then we take turns adding one to a chain: it must be unused, and
+within reach of the chain's end. Whoever cannot extend the chain loses.
+Type help for the commands.
+I swim G southwest.
+
+    .     .     A     .     B
+               / \         /
+              /   \       /
+       C --- D --- E --- F     .
+              \   /       \
+               \ /         \
+    .     .     H     .     I
+               /
+              /
+       G --- J     .     .     .
+
+Your swim (2 left). Type one like "B ne", or pass. Resting: G.
+> E se
+You swim E southeast.
+I swim I southwest.
+
+    .     .     A     .     B
+               /           /
+              /           /
+       C --- D     .     F     .
+              \         /
+               \       /
+    .     .     H --- E     .
+               /       \
+              /         \
+       G --- J     .     I     .
+
+Your swim (1 left). Type one like "B ne", or pass. Resting: E G I.
+> pass
+You pass.
+The swims are over. The chain starts in my favor.
+I open with A.
+
+               [A]          B
+               /           /
+              /           /
+       C --- D           F
+              \         /
+               \       /
+                H --- E
+               /       \
+              /         \
+       G --- J           I
+
+Chain: A
+Your link. Within reach: D
+> D
+You link D.
+I link C.
+
+                a           B
+               *           /
+              *           /
+      [C]*** d           F
+                        /
+                       /
+                H --- E
+               /       \
+              /         \
+       G --- J           I
+
+Chain: A-D-C
+You cannot extend the chain. I win!
+Curious about the pairing behind it? Type yes or no.
+> yes
+
+I linked A because a maximum matching could spare it, and paired up the rest:
+
+               [A]          B
+               /           #
+              /           #
+       C ### D           F
+              \         /
+               \       /
+                H ### E
+               /       \
+              /         \
+       G ### J           I
+
+Pairs: B#F C#D E#H G#J
+Left out: I. These answers never let the other side get there.
+You linked D, so I linked its partner C.
+That left you nobody within reach.
+
+You slipped at swim 4, with a pass. One way to win was A southeast.
+
+The trick is a maximum matching: as many separate pairs as the lines allow.
+Answer each link with its partner, and you always have a move. To get there,
+link a seahorse that some maximum matching of the unused ones leaves out.
+
+Try again from your last slip? Type yes or no.
+> no
+The seahorses drift away. Goodbye!
+```
+
+The pass lost this game, because it left a herd in which the computer had an answer to every link.
+Typing `yes` at the last question would go back to that turn.
 
 | Type | To |
 |-|-|
 | `B ne` | swim B one spot: `e`, `se`, `sw`, `w`, `nw` or `ne` |
-| `B northeast` | the same, in full: `east`, `southeast`, `southwest`, `west`, `northwest` or `northeast` |
+| `B northeast` | do the same, with the direction in full |
 | `pass` | skip a swim |
 | `B` | add B to the chain |
 | `hint` | hear who can force a win, and the links that win or a swim that keeps a win if any does |
@@ -62,116 +152,81 @@ names both sides' slips, and if you lost after one of yours, it offers another t
 | `retry` | go back to just before your last slip |
 | `look`, `help`, `quit` | see the meadow again, read the rules, or leave |
 
-`--level` is `easy`, `medium` or `perfect` (the default). `--size` is `small`, `medium` (the
-default) or `large`, for 10, 14 or 20 seahorses. The computer swims first and opens the chain,
-unless you pass `--first`. `--seed` repeats a game that has the same options.
+You can type in either case, and a move that's refused costs no turn. `undo` and `retry` work at
+every prompt, as often as you like. During the swims, `hint` judges the whole game, counting all the
+swims that are left. It assumes the computer's best play, so it turns to you if the computer slips.
 
-During the swims, `hint` says who can force a win of the whole game, counting all the swims that are
-left. It assumes the computer's best play at every level, so it turns to you if the computer slips.
-After a line on what kind of herd you want, it reads like one of these:
-
-    You can force a win. One way is G southeast.
-    Whatever you do, I can force a win. You might swim E east.
-
-At full strength, if the computer can add a link that leaves you nobody within reach, it takes that
-link, or the first by letter if there are several.
+| Option | What it does |
+|-|-|
+| `--level` | `perfect` is full strength. At `medium` and `easy`, the computer makes mistakes. |
+| `--size` | `small`, `medium` (the default) or `large` gives you 10, 14 or 20 seahorses. |
+| `--first` | You swim first and open the chain. Otherwise the computer does. |
+| `--seed` | The same seed, options and moves play the same game again. |
 
 At full strength, `--first` can seldom be won, because the last swim nearly always decides the
 chain, and that swim is the computer's. To go first, add `--level easy` or `--level medium`.
 
 ## What's proved
-The proofs cover the game, and not its text. Reading a line is only tested, and so is whether the
-verdict, hint, picture or lesson that's printed is the proved one for your game. They also don't say
-that the program never panics or hangs. In particular, the computer's search for a win is checked on
-every call, and not proved, as the next section explains.
-
-The chain, for any lines between any number of seahorses, so for loops of odd length too:
+Stet's prover has shown that these hold in every game, even if the meadow has loops of odd length:
 
 - No seahorse joins the chain twice, and each link is within reach.
-- The game is decided just when the chain can't be extended, and the side whose turn it is loses.
+- You lose only when you can't extend the chain, and a legal link of yours is always taken.
+- At full strength, the computer never loses a chain that starts in its favor, or one whose win you
+  give away.
 - A verdict on who can force a win of the chain is never wrong, and a hint's list of winning links
   is exact.
-- At full strength the computer never loses a chain that starts in its favor, or one whose win you
-  give away.
-- At any level it links whenever it can.
-- At full strength, whenever it can answer your link with one that wins at once, it answers with the
-  first such link.
+- `undo` puts the game back exactly as it was before your last move, including the computer's luck.
 
-The meadow:
+The proofs cover the game, and not its text: reading your line is only tested, and so is whether
+what's printed is the proved answer for your game. Nor do they say that the program never panics or
+hangs. In particular, the search for a maximum matching isn't proved. Each pairing that a verdict
+rests on is checked on every call, and that check is proved to accept only pairings that win. If
+neither side's passed, the program would stop and not guess.
 
-- Two seahorses are within reach just when they're one step apart. The chain is played on those
-  lines, in the meadow that the picture is drawn from, and at the level that the game began with.
-- A swim moves one seahorse by one step, in the direction that was asked, and no other seahorse.
-- A swim is refused just when that seahorse has swum already, or would leave the meadow, land on
-  another or split the herd. Passing is always allowed.
-- The herd is never split: however it's parted in two, some line joins the parts.
+The rest of what's proved is finer detail:
 
-Your turn, once your line has been read as a command:
-
-- A legal link is always taken, and only the computer's answer is added after it. That no link is
-  made for you as the chain starts is only tested.
-- A legal swim takes that seahorse where you sent it. It costs one turn, as a pass does.
-- The side that's to open the chain never changes. That it also swims first is only tested.
-- A refused move, a hint, `look` or `help` costs no turn, and changes neither the game nor how the
-  computer will play.
-- No command but `quit` cuts a game short.
-
-Takebacks, at any prompt, once your line has been read as a command:
-
-- `undo` puts the game back exactly as it was before your latest move that stands, including the
-  computer's luck and what the lesson will draw on. With no such move, it changes nothing.
-- `retry` either changes nothing, or puts the game back exactly as it was before one of your moves.
-- If any link of yours gave away a win, `retry` goes back to before the latest that did, and you can
-  force a win from there. It goes back to no other link. Which swim it goes back to is only tested.
-
-The lesson:
-
-- The computer keeps a record of its pairings, oldest first, and never forgets or rewrites one.
-  Whenever it was your link and you couldn't force a win, the record has a pairing for that moment.
-  So the computer never wins without one.
-- Each pairing was a winning one. The computer answered each of your links with its partner, until
-  the game ended or it left that pairing. At full strength it leaves one only to win at once.
-- Of the computer's answers while it held a pairing, the lesson finds that it "strayed" with just
-  those that gave away a win. Where it finds that another link than the partner won at once, that
-  link did, and the partner would have won too.
-- If the computer never had a pairing, there's one that would have won for you, and the lesson takes
-  it from the first moment that one would have.
-- The slips that the lesson finds in the chain are just the links that gave away a win, each with
-  the side that made it and the links that would have won.
-
-## What's checked as it runs
-The matching algorithm isn't proved. Each pairing that a verdict rests on goes through a check,
-which is proved to accept only pairings that win. If neither side's passed, the program would stop
-and not guess. So the computer can't lose a chain in its favor, but that it gets to finish one is
-only tested:
-
-- on every set of lines among up to six seahorses
-- along random chains, on random lines among up to 20, including odd loops inside odd loops
-- in every position that a game could reach in five herds of each size, by test/positions.stet,
-  which can be asked for more
-- by renumbering up to 20 seahorses, which mustn't change what the search finds out about them
+- **The meadow.** Two seahorses are within reach just when they're one step apart, and the chain is
+  played on those lines, at the level that the game began with. The herd is never split. A swim
+  moves only the seahorse that was asked, one step that way. It's refused just when that seahorse
+  has swum already, or would leave the meadow, land on another or split the herd.
+- **Your turn.** A legal swim costs one turn, as a pass does, and passing is always allowed. The
+  side that's to open the chain never changes. Only the computer's answer is added after your link.
+  A refused move, `hint`, `look` or `help` changes neither the game nor how the computer will play,
+  and no command but `quit` cuts a game short.
+- **The computer's turn.** It links whenever it can, and loses when it can't. At full strength, it
+  answers your link with the first by letter that wins at once, if any does.
+- **Takebacks.** With no move to take back, `undo` changes nothing. `retry` either changes nothing,
+  or puts the game back exactly as it was before one of your moves. It never passes over a link of
+  yours that was a slip, and if it goes back to a link, that was one.
+- **The pairings in the lesson.** The computer's record has a winning pairing for every link on
+  which you were lost, oldest first, and none is forgotten or rewritten. It answered each link with
+  its partner until the game ended or it left that pairing, which at full strength it does only to
+  win at once. If it never had a pairing, the lesson takes one that would have won for you, from the
+  first moment that any would have.
+- **The blame in the lesson.** The slips that it finds in the chain are just the links that gave
+  away a win, each with its side and the links that would have won. It finds that the computer
+  "strayed" from a pairing just where its answer was a slip. Where it finds that another link than
+  the partner won at once, that link did, and the partner would have won too.
 
 ## What's only tested
-- Reading commands and options, the pictures, and the wording of swims, prompts, hints, verdicts
-  and the lesson. Tests read these back from whole games at every size, and compare them with a
-  slow model that tries every way to play.
-- Who swims first, how many swims there are, and that the chain starts from the meadow they leave.
-- The swims that the computer makes. It looks just one reply ahead, so an early one can give away a
-  forced win.
-- That a swim hint says that you can force a win just when you can, that its move then keeps the
-  win, and that following the hints gets the chain to start in your favor. Hints are compared with a
-  slow model over your last two swims at every size, and on the first of three in three large games.
-- That `hint` and `retry` agree about each of your swims, in random games at every size.
-- Which swims were slips, for the lesson and for `retry`, and the way to win that's named. They come
-  from the same search. Lessons are compared with the slow model in random small and medium games,
-  and in two large ones. At every size, following the hints after a `retry` has to win.
-- When the lesson offers another try, and that what's printed after a takeback is what a game of
-  just the standing moves prints.
-- That every reply comes within two seconds.
-- Dealing the herd, the choice of link in a lost chain, and how often the lower levels slip.
-- That a link that wins at once changes nothing earlier in a seed's game, and nothing at easy or
-  medium. Tests replay some recorded games.
-- That the pairs shown are as many as possible.
+`stet test --scripts` runs the tests. Most compare the game with slow models that try every way to
+play, and test/play.py plays the built program, knowing only what it prints. They cover these:
 
-test/play.py also plays the built program at every size, knowing only what it prints, and times
-hints, retries and lessons in the meadows whose search is slowest.
+- **There's always a verdict.** It's tried on every set of lines among up to six seahorses, along
+  random chains among up to 20, with odd loops inside odd loops and under renumbering, and by
+  test/positions.stet in every position of five herds of each size.
+- **The text is right.** That's the commands, options, pictures and wording, the offer of another
+  try, what's printed after a takeback, and the game above.
+- **The swims lead to the chain.** The opener swims first, each side has its number of swims, the
+  chain starts from the meadow that they leave, and no link is made for you as it starts.
+- **Swim hints are right.** One says that you can force a win just when you can, its move keeps the
+  win, and following them starts the chain in your favor. The model judges your last two swims at
+  every size, and the first of three in three large games.
+- **Slips in the swims are found,** for the lesson and `retry`, with a way to win. The model judges
+  random small and medium games, and two large ones. At every size, `hint` and `retry` have to
+  agree, and following the hints after a `retry` has to win.
+- **The computer's other choices follow their rules.** Those are dealing the herd, its swims, its
+  link in a lost chain, how often it's careless, and showing as many pairs as possible. Recorded
+  games check that a seed keeps its game.
+- **Every reply comes within two seconds.** Hints, retries and lessons are timed in the meadows
+  whose search is slowest.

@@ -67,7 +67,9 @@ spec fn was_held(plan: Plan, size: Int) -> Bool {
 }
 
 // The computer still has the win that its latest plan gave it.
-spec fn is_live(plans: [Plan]) -> Bool { plans.last() is some(latest) and not latest.has_strayed() }
+spec fn is_live(plans: [Plan]) -> Bool {
+  plans.last() is some(latest) and latest.departure is not some(Departure { reason: :strayed, .. })
+}
 
 pub spec fn is_players_turn(opener: Side, size: Int) -> Bool {
   (size % 2 == 0) == (opener is :player)
